@@ -1,0 +1,17 @@
+# Notes
+
+## Open questions
+1. **What is a revision's "own date"?** It's taken to be its trigger's date, and not the day that the handler happens to run. That's the one reading on which "the revision came within the window" and "its trigger date falls within the window" agree, and a slow retry then costs the employer nothing.
+2. **How long is the window?** SPEC.md doesn't say, so the caller gives its first and last day with each rating. Both days count as inside it.
+3. **What if a trigger is outside the window, and dated before the rating takes effect?** Applying it "from its own date" would reach into the term before. It applies from the rating's effective date, and isn't marked retroactive.
+4. **Which formula gives the modifier?** SPEC.md gives none. It's the plain credibility formula, `(Z × losses + (1 − Z) × expected) / expected`, rounded half up to two places. There's no split into primary and excess losses, and no cap.
+5. **Should a retroactive revision leave out what happened after the window closed?** SPEC.md says to use the current valuations, so it doesn't. If a handler for a trigger inside the window runs late, later changes to the claims are applied back with it.
+
+## Rules that must always hold
+1. An employer's losses are the sum, in cents, of each claim's latest incurred amount minus its recoveries. A claim never counts for less than zero, so a large recovery on one can't cancel another.
+2. A revision is retroactive exactly when its trigger's date is within the window. It then applies from the rating's effective date, and otherwise from its own date.
+3. No revision applies before its rating's effective date.
+4. A trigger produces at most one revision, however often its handler is retried, even after a crash or by several workers at once.
+5. Lower losses never give a higher modifier.
+6. A recorded trigger is never lost. It stays pending until the policy systems have accepted its revision.
+7. A revision made from older valuations never replaces one made from newer ones.
