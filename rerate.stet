@@ -4,6 +4,7 @@ pub module
 
 must only panic explicitly
 
+import ./ledger
 import ./losses
 import ./modifier
 import ./revision
@@ -25,3 +26,5 @@ pub type RevisionNumber = revision.RevisionNumber
 pub type Trigger = revision.Trigger
 pub type TriggerId = revision.TriggerId
 pub type Window = revision.Window
+
+pub type Ledger = ledger.Ledger

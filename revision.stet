@@ -1,5 +1,6 @@
 // Works out the revision that a trigger leads to, and the date from which it applies.
 
+import json { Json }
 import time { Date }
 import ./losses { Cents, Claim, ClaimId, total_losses }
 import ./modifier { Credibility, ExpectedLosses, Modifier, modifier_for, rounded_hundredths }
@@ -49,6 +50,8 @@ pub type Revision {
   claim if @trigger.date < @trigger.rating.effective_date {
     @applies_from == @trigger.rating.effective_date
   }
+
+pub Revision is Json
 
 // Returns none if the losses or the modifier are too large to hold.
 pub fn revise(trigger: Trigger, claims: Map<ClaimId, Claim>, number: RevisionNumber) -> Revision? {

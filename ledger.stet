@@ -1,0 +1,90 @@
+// What's remembered about one employer: its triggers, their revisions, and what has been sent.
+
+import json { Json }
+import ./losses { Claim, ClaimId }
+import ./revision { EmployerId, Revision, Trigger, TriggerId, revise }
+
+// Only the newest revision can be unsent, so the policy systems get them in order.
+pub type Ledger {
+  pub readonly employer: EmployerId,
+  pub readonly triggers: Map<TriggerId, Trigger>,
+  pub readonly revisions: Map<TriggerId, Revision>,
+  pub readonly unsent: TriggerId?,
+}
+  claim every id, trigger in @triggers { trigger.id == id and trigger.rating.employer == @employer }
+
+  // Each revision is filed under its own trigger, so no trigger has two.
+  claim every id, revision in @revisions { @triggers.get(id) == revision.trigger }
+  claim every _, revision in @revisions { revision.number <= @revisions.size }
+  claim if @unsent is some(id) { @revisions.get(id)?.number == @revisions.size }
+
+pub Ledger is Json
+
+pub fn Ledger.new(employer: EmployerId) -> Ledger {
+  claim result.employer == employer and result.version() == 0
+
+  Ledger { employer, triggers: Map(), revisions: Map(), unsent: none }
+}
+
+// Counts the changes so far. Recording a trigger, revising and marking as sent are one each.
+pub fn Ledger.version(self) -> Int {
+  @triggers.size + 2 * @revisions.size - (if @unsent is none { 0 } else { 1 })
+}
+
+// Returns the triggers that have no revision yet, or an unsent one, in the order of recording.
+pub fn Ledger.pending(self) -> List<Trigger> {
+  claim every id, trigger in @triggers { result.has(trigger) == not @is_finished(id) }
+
+  @triggers.values().filter(trigger => not @is_finished(trigger.id))
+}
+
+// Whether the policy systems have accepted this trigger's revision.
+pub fn Ledger.is_finished(self, id: TriggerId) -> Bool { @revisions.has(id) and @unsent != id }
+
+pub fn Ledger.unsent_revision(self) -> Revision? { @revisions[try @unsent] }
+
+pub fn add_trigger(edit ledger: Ledger, trigger: Trigger) {
+  require trigger.rating.employer == ledger.employer, not ledger.triggers.has(trigger.id)
+
+  claim ledger.follows(old ledger)
+  claim ledger.triggers.get(trigger.id) == trigger and not ledger.is_finished(trigger.id)
+  claim identical(ledger, Ledger { ..old ledger, triggers: ledger.triggers })
+
+  ledger.triggers[trigger.id] = trigger
+}
+
+// Makes the trigger's revision from these claims. Returns false if the amounts are too large.
+pub fn add_revision(edit ledger: Ledger, id: TriggerId, claims: Map<ClaimId, Claim>) -> Bool {
+  require ledger.triggers.has(id), not ledger.revisions.has(id), ledger.unsent is none
+
+  claim result == (revise(ledger.triggers[id], claims, 1) is not none)
+  claim if result { ledger.follows(old ledger) } else { identical(ledger, old ledger) }
+  claim if result {
+    ledger.unsent == id
+      and ledger.revisions.get(id) is some(added)
+      and added.is_based_on(claims)
+      and every _, earlier in (old ledger).revisions { earlier.number < added.number }
+  }
+
+  revision = revise(ledger.triggers[id], claims, ledger.revisions.size + 1) else return false
+  ledger.revisions[id] = revision
+  ledger.unsent = id
+  true
+}
+
+pub fn mark_sent(edit ledger: Ledger) {
+  require ledger.unsent is not none
+
+  claim ledger.follows(old ledger)
+  claim identical(ledger, Ledger { ..old ledger, unsent: none })
+
+  ledger.unsent = none
+}
+
+// This is the next version of that ledger, and has dropped or changed nothing that was in it.
+pub spec fn Ledger.follows(self, earlier: Ledger) -> Bool {
+  @employer == earlier.employer
+    and @version() == earlier.version() + 1
+    and (every id, trigger in earlier.triggers { @triggers.get(id) == trigger })
+    and (every id, revision in earlier.revisions { @revisions.get(id) == revision })
+}

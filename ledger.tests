@@ -1,0 +1,38 @@
+import ./samples { closing, one_claim }
+
+// T-1 is finished, T-2's revision is unsent, and T-3 has none yet.
+fn busy_ledger() -> Ledger {
+  var ledger = Ledger.new("acme")
+  for id in ["T-1", "T-2", "T-3"] { add_trigger(edit ledger, closing(id)) }
+  _ = add_revision(edit ledger, "T-1", one_claim(6_000_00))
+  mark_sent(edit ledger)
+  _ = add_revision(edit ledger, "T-2", one_claim(4_000_00))
+  ledger
+}
+
+test "a trigger is pending until its revision has been sent" {
+  var ledger = busy_ledger()
+  expect ledger.pending() == [closing("T-2"), closing("T-3")] and ledger.version() == 6
+  expect ledger.unsent_revision()?.number == 2
+
+  mark_sent(edit ledger)
+  expect ledger.pending() == [closing("T-3")] and ledger.version() == 7
+  expect ledger.unsent_revision() is none
+}
+
+test "a ledger reads back from its JSON" {
+  expect json.decode<Ledger>(json.encode(busy_ledger())) == busy_ledger()
+}
+
+test "JSON that breaks a ledger's rules is refused" {
+  (right, wrong) = each(
+    (`"is_retroactive":true`, `"is_retroactive":false`),
+    (`"applies_from":"2026-07-01"`, `"applies_from":"2025-07-01"`),
+    (`"unsent":"T-2"`, `"unsent":"T-3"`),
+    (`"id":"T-2"`, `"id":"T-1"`),
+    (`"number":1`, `"number":3`),
+  )
+  saved = json.encode(busy_ledger())
+  expect saved.contains(right)
+  expect json.try_decode<Ledger>(saved.replace(right, wrong)) is none
+}
