@@ -1,0 +1,52 @@
+// What the program has to provide, and the calls that turn its answers into failures.
+
+part of rerate
+
+// Keeps one Ledger for each employer. Each `down` here holds a reason, for whoever reads the log.
+pub port LedgerStore {
+  // Returns what was last saved for this employer.
+  load(employer: Str) readonly within 30s -> found(Ledger) | missing | down(Text)
+
+  // Saves the ledger only if the employer's stored one has `expected_version`, which is 0 if there
+  // is none. The test and the write have to be one atomic step, since that's what stops two workers
+  // from each making a revision.
+  save(ledger: Ledger, expected_version: Int) keeps within 30s -> saved | conflict | down(Text)
+}
+
+const no_answer = "it didn't answer"
+
+// Returns the employer's ledger, or an empty one. A caller that comes back after a save passes the
+// version that it had, so that a store which never moves on can't keep it in a loop.
+fn load(employer: EmployerId, newer_than: Int = -1) -> Ledger {
+  claim if succeeds {
+    result.employer == employer and result.version() > newer_than
+  }
+
+  claim if succeeds and result.version() > 0 {
+    last LedgerStore.load returned :found(stored) and identical(stored, result)
+  }
+
+  ledger = match LedgerStore.load(employer) {
+    :found(stored) => stored
+    :missing => Ledger.new(employer)
+    :down(reason) => fail Problem.store_down(reason)
+    :timed_out | :canceled | :malformed | :cut_short(_) => fail Problem.store_down(no_answer)
+  }
+
+  if ledger.employer != employer or ledger.version() <= newer_than { fail Problem.wrong_ledger }
+  ledger
+}
+
+// Returns false if another worker changed the ledger first.
+fn save(ledger: Ledger, earlier: Ledger) -> Bool {
+  proved require ledger.follows(earlier)
+
+  claim if succeeds and result { LedgerStore.save returned :saved }
+
+  match LedgerStore.save(ledger, earlier.version()) {
+    :saved => true
+    :conflict => false
+    :down(reason) => fail Problem.store_down(reason)
+    :timed_out | :canceled | :malformed | :cut_short(_) => fail Problem.store_down(no_answer)
+  }
+}
