@@ -13,6 +13,17 @@ pub port LedgerStore {
   save(ledger: Ledger, expected_version: Int) keeps within 30s -> saved | conflict | down(Text)
 }
 
+pub port ClaimSystem {
+  // Returns every claim in this rating's experience period, as it's valued now.
+  current_claims(rating: Rating) readonly within 30s -> found(Map<ClaimId, Claim>) | down(Text)
+}
+
+pub port PolicySystems {
+  // If an answer is lost, the very same revision is sent again. So accept and ignore one whose
+  // number isn't above the last that was applied for its employer.
+  send(revision: Revision) within 30s -> accepted | down(Text)
+}
+
 const no_answer = "it didn't answer"
 
 // Returns the employer's ledger, or an empty one. A caller that comes back after a save passes the
@@ -48,5 +59,22 @@ fn save(ledger: Ledger, earlier: Ledger) -> Bool {
     :conflict => false
     :down(reason) => fail Problem.store_down(reason)
     :timed_out | :canceled | :malformed | :cut_short(_) => fail Problem.store_down(no_answer)
+  }
+}
+
+fn fetch_claims(rating: Rating) -> Map<ClaimId, Claim> {
+  match ClaimSystem.current_claims(rating) {
+    :found(claims) => claims
+    :down(reason) => fail Problem.claim_system_down(reason)
+    :timed_out | :canceled | :malformed | :cut_short(_) => fail Problem.claim_system_down(no_answer)
+  }
+}
+
+fn send(revision: Revision) {
+  match PolicySystems.send(revision) {
+    :accepted => {}
+    :down(reason) => fail Problem.policy_systems_down(reason)
+    :timed_out | :canceled | :malformed | :cut_short(_) =>
+      fail Problem.policy_systems_down(no_answer)
   }
 }

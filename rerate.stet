@@ -6,7 +6,7 @@ must only panic explicitly
 
 part memory_store, ports
 
-import ./ledger as ledgers { add_trigger }
+import ./ledger as ledgers { add_revision, add_trigger, mark_sent }
 import ./losses
 import ./modifier
 import ./revision as revisions
@@ -31,14 +31,25 @@ pub type Window = revisions.Window
 
 pub type Ledger = ledgers.Ledger
 
-pub type Problem = store_down(Text) | wrong_ledger | id_reused
+pub type Problem =
+  | store_down(Text)
+  | claim_system_down(Text)
+  | policy_systems_down(Text)
+  | wrong_ledger
+  | id_reused
+  | unknown_trigger
+  | too_large
 
 Problem is Shown {
   fn text(self) -> Text {
     match self {
       :store_down(reason) => "the ledger store is unavailable: {reason}"
+      :claim_system_down(reason) => "the claim system is unavailable: {reason}"
+      :policy_systems_down(reason) => "the policy systems are unavailable: {reason}"
       :wrong_ledger => "the ledger store returned an outdated ledger, or another employer's"
       :id_reused => "the employer already has a different trigger with that id"
+      :unknown_trigger => "that trigger hasn't been recorded"
+      :too_large => "the losses or the modifier are too large to hold"
     }
   }
 }
@@ -62,6 +73,76 @@ pub fn record(trigger: Trigger) fails Problem uses LedgerStore {
   }
 
   if ledger.triggers[trigger.id] != trigger { fail Problem.id_reused }
+}
+
+// Rerates for one recorded trigger, and returns its revision once the policy systems have accepted
+// it. This is safe to repeat after any failure or crash, and to call from several workers at once.
+pub fn run(employer: EmployerId, id: TriggerId) -> Revision fails Problem
+    uses LedgerStore, ClaimSystem, PolicySystems {
+  // Only a revision that's already in the store is sent, so a retry can't send a different one.
+  claim before PolicySystems.send(revision) {
+    last LedgerStore.load(_) returned :found(stored) and stored.unsent_revision() == revision
+  }
+
+  // A save only adds to the ledger that was just loaded, and asks to replace just that version.
+  claim before LedgerStore.save(changed, expected_version) {
+    last LedgerStore.load(_) returned :found(stored)
+      and changed.follows(stored)
+      and expected_version == stored.version()
+  }
+
+  claim if succeeds {
+    last LedgerStore.load(_) returned :found(stored)
+      and stored.employer == employer
+      and stored.is_finished(id)
+      and stored.revisions[id] == result
+  }
+
+  var seen_version = -1
+  loop {
+    ledger = load(employer, newer_than: seen_version)
+    if not ledger.triggers.has(id) { fail Problem.unknown_trigger }
+    if ledger.is_finished(id) { return ledger.revisions[id] }
+
+    // If another worker saved first, its work stands and this step's is dropped. So claims that
+    // were fetched before its revision was made can't end up in a later one.
+    _ = save(next_step(ledger, id), ledger)
+    seen_version = ledger.version()
+  }
+}
+
+// Sends the unsent revision, even if it's another trigger's, or else makes this trigger's. Returns
+// the ledger to save.
+fn next_step(ledger: Ledger, id: TriggerId) -> Ledger {
+  proved require ledger.triggers.has(id) and not ledger.is_finished(id)
+
+  claim if succeeds { result.follows(ledger) }
+
+  // A revision is only marked as sent once it has been accepted.
+  claim if succeeds and ledger.unsent_revision() is some(revision) {
+    any PolicySystems.send(sent) returned :accepted { sent == revision }
+      and identical(result.revisions, ledger.revisions)
+  }
+
+  // A new one is made from the claims that were just fetched for its rating.
+  claim if succeeds and ledger.unsent is none {
+    result.unsent == id
+      and result.unsent_revision() is some(revision)
+      and any ClaimSystem.current_claims(rating) returned :found(claims) {
+        rating == revision.trigger.rating and revision.is_based_on(claims)
+      }
+  }
+
+  var changed = copy ledger
+  if ledger.unsent_revision() is some(revision) {
+    send(revision)
+    mark_sent(edit changed)
+  } else {
+    claims = fetch_claims(ledger.triggers[id].rating)
+    if not add_revision(edit changed, id, claims) { fail Problem.too_large }
+  }
+
+  changed
 }
 
 // Returns all that's been recorded for an employer, including its revisions.

@@ -1,7 +1,23 @@
 import tasks
-import ./samples { closing }
+import ./samples { claim_of, closing, day, one_claim }
 
-with LedgerStore = MemoryStore.new()
+shared type FakeClaims { claims: Map<ClaimId, Claim> = one_claim(6_000_00) }
+
+FakeClaims is ClaimSystem {
+  fn current_claims(self, _rating: Rating) -> ClaimSystem.current_claims { :found(@claims) }
+}
+
+// This keeps repeats too, so that a test sees everything that was sent.
+shared type FakePolicies { received: List<Revision> = [] }
+
+FakePolicies is PolicySystems {
+  fn send(edit self, revision: Revision) -> PolicySystems.send {
+    @received.push(revision)
+    :accepted
+  }
+}
+
+with LedgerStore = MemoryStore.new(), ClaimSystem = FakeClaims {}, PolicySystems = FakePolicies {}
 
 test "recording a trigger twice keeps it once" {
   record(closing("T-1"))
@@ -38,4 +54,71 @@ test "triggers that are recorded at the same time are all kept" {
   })
 
   expect ledger_of("acme").triggers.keys().sorted() == ["T-1", "T-2", "T-3"]
+}
+
+test "a run uses the claims as they are then, and sends the revision" {
+  record(Trigger { ..closing("T-1"), event: :recovery_received("C-1") })
+  ClaimSystem.claims["C-1"] = claim_of(6_000_00, [2_000_00])
+  revision = run("acme", "T-1")
+  expect revision.losses == 4_000_00 and revision.modifier == 0.70
+  expect revision.is_retroactive and revision.applies_from == day("2026-07-01")
+  expect PolicySystems.received == [revision] and ledger_of("acme").pending() == []
+}
+
+test "running a finished trigger again, or recording it again, sends nothing" {
+  record(closing("T-1"))
+  first = run("acme", "T-1")
+  ClaimSystem.claims = one_claim(0)
+  record(closing("T-1"))
+  expect run("acme", "T-1") == first and PolicySystems.received == [first]
+}
+
+test "a retry sends the same revision, even if the claims have changed" {
+  record(closing("T-1"))
+  PolicySystems.send.answer_next(each(:down("closed"), :timed_out, :malformed))
+  expect run("acme", "T-1") fails :policy_systems_down(_)
+  expect ledger_of("acme").pending() == [closing("T-1")]
+
+  ClaimSystem.claims = one_claim(0)
+  revision = run("acme", "T-1")
+  expect revision.losses == 6_000_00
+  expect PolicySystems.send.calls.map(call => call.args.revision) == [revision, revision]
+}
+
+test "an unsent revision goes out before a newer one is made" {
+  for id in ["T-1", "T-2"] { record(closing(id)) }
+  PolicySystems.send.answer_next(:timed_out)
+  expect run("acme", "T-1") fails :policy_systems_down(_)
+
+  ClaimSystem.claims = one_claim(2_000_00)
+  _ = run("acme", "T-2")
+  _ = run("acme", "T-1")
+  expect PolicySystems.received.map(sent => (sent.number, sent.modifier)) == [(1, 0.80), (2, 0.60)]
+}
+
+test "nothing is sent without all the claims" {
+  record(closing("T-1"))
+  ClaimSystem.current_claims.answer_next(each(:down("closed"), :cut_short(:found(Map()))))
+  expect run("acme", "T-1") fails :claim_system_down(_)
+  expect PolicySystems.received == [] and run("acme", "T-1").losses == 6_000_00
+}
+
+test "nothing is sent until it's saved" {
+  record(closing("T-1"))
+  LedgerStore.save.answer_next(each(:down("disk full"), :timed_out))
+  expect run("acme", "T-1") fails :store_down(_)
+  expect PolicySystems.received == []
+}
+
+test "losses that are too large leave the trigger pending" {
+  record(closing("T-1"))
+  ClaimSystem.claims["C-2"] = claim_of(Int.max_value())
+  expect run("acme", "T-1") fails :too_large
+  expect ledger_of("acme").pending() == [closing("T-1")]
+}
+
+test "a trigger that wasn't recorded can't be run" {
+  record(closing("T-1"))
+  expect run("acme", "T-2") fails :unknown_trigger
+  expect run("bolt", "T-1") fails :unknown_trigger
 }
