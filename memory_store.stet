@@ -16,4 +16,10 @@ pub MemoryStore is LedgerStore {
     @ledgers[ledger.employer] = ledger
     :saved
   }
+
+  fn pending(self) -> LedgerStore.pending {
+    var triggers = List<Trigger>()
+    for _, ledger in @ledgers { triggers.append(ledger.pending()) }
+    :found(triggers)
+  }
 }

@@ -11,6 +11,9 @@ pub port LedgerStore {
   // is none. The test and the write have to be one atomic step, since that's what stops two workers
   // from each making a revision.
   save(ledger: Ledger, expected_version: Int) keeps within 30s -> saved | conflict | down(Text)
+
+  // Returns the `pending()` triggers of every stored ledger.
+  pending() readonly within 30s -> found(List<Trigger>) | down(Text)
 }
 
 pub port ClaimSystem {
@@ -57,6 +60,14 @@ fn save(ledger: Ledger, earlier: Ledger) -> Bool {
   match LedgerStore.save(ledger, earlier.version()) {
     :saved => true
     :conflict => false
+    :down(reason) => fail Problem.store_down(reason)
+    :timed_out | :canceled | :malformed | :cut_short(_) => fail Problem.store_down(no_answer)
+  }
+}
+
+fn load_pending() -> List<Trigger> {
+  match LedgerStore.pending() {
+    :found(triggers) => triggers
     :down(reason) => fail Problem.store_down(reason)
     :timed_out | :canceled | :malformed | :cut_short(_) => fail Problem.store_down(no_answer)
   }

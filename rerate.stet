@@ -4,8 +4,9 @@ pub module
 
 must only panic explicitly
 
-part memory_store, ports
+part handlers, memory_store, ports
 
+import runs
 import ./ledger as ledgers { add_revision, add_trigger, mark_sent }
 import ./losses
 import ./modifier

@@ -122,3 +122,40 @@ test "a trigger that wasn't recorded can't be run" {
   expect run("acme", "T-2") fails :unknown_trigger
   expect run("bolt", "T-1") fails :unknown_trigger
 }
+
+test "a handler does nothing until it's run, and can be run again" {
+  record(closing("T-1"))
+  runs.keeping(() => {
+    handlers = pending_handlers()
+    expect handlers.map(handler => handler.trigger) == [closing("T-1")]
+    expect ClaimSystem.current_claims never called
+
+    ClaimSystem.claims = one_claim(4_000_00)
+    revision = handlers[0].run()
+    expect revision.losses == 4_000_00 and handlers[0].run() == revision
+    expect PolicySystems.received == [revision] and pending_handlers().is_empty()
+  })
+}
+
+test "a handler that fails doesn't hold up the others, and runs again the next time" {
+  record(closing("T-1"))
+  record(closing("T-2", "2027-02-01"))
+  record(closing("T-1", employer: "bolt"))
+  ClaimSystem.current_claims.answer_next(:down("closed"))
+
+  outcomes = run_pending()
+  expect outcomes == [
+    :failed(closing("T-1"), :claim_system_down("closed")),
+    :revised(ledger_of("acme").revisions["T-2"]),
+    :revised(ledger_of("bolt").revisions["T-1"]),
+  ]
+
+  retried = run_pending()
+  expect retried == [:revised(ledger_of("acme").revisions["T-1"])]
+  expect run_pending() == [] and PolicySystems.received.size == 3
+}
+
+test "a store that's down isn't mistaken for having nothing to do" {
+  LedgerStore.pending.answer_next(each(:down("closed"), :timed_out))
+  expect run_pending() fails :store_down(_)
+}
