@@ -44,7 +44,8 @@ fn load(employer: EmployerId, newer_than: Int = -1) -> Ledger {
     :found(stored) => stored
     :missing => Ledger.new(employer)
     :down(reason) => fail Problem.store_down(reason)
-    :timed_out | :canceled | :malformed | :cut_short(_) => fail Problem.store_down(no_answer)
+    :canceled => fail Problem.canceled
+    :timed_out | :malformed | :cut_short(_) => fail Problem.store_down(no_answer)
   }
 
   if ledger.employer != employer or ledger.version() <= newer_than { fail Problem.wrong_ledger }
@@ -61,7 +62,8 @@ fn save(ledger: Ledger, earlier: Ledger) -> Bool {
     :saved => true
     :conflict => false
     :down(reason) => fail Problem.store_down(reason)
-    :timed_out | :canceled | :malformed | :cut_short(_) => fail Problem.store_down(no_answer)
+    :canceled => fail Problem.canceled
+    :timed_out | :malformed | :cut_short(_) => fail Problem.store_down(no_answer)
   }
 }
 
@@ -69,7 +71,8 @@ fn load_pending() -> List<Trigger> {
   match LedgerStore.pending() {
     :found(triggers) => triggers
     :down(reason) => fail Problem.store_down(reason)
-    :timed_out | :canceled | :malformed | :cut_short(_) => fail Problem.store_down(no_answer)
+    :canceled => fail Problem.canceled
+    :timed_out | :malformed | :cut_short(_) => fail Problem.store_down(no_answer)
   }
 }
 
@@ -77,7 +80,8 @@ fn fetch_claims(rating: Rating) -> Map<ClaimId, Claim> {
   match ClaimSystem.current_claims(rating) {
     :found(claims) => claims
     :down(reason) => fail Problem.claim_system_down(reason)
-    :timed_out | :canceled | :malformed | :cut_short(_) => fail Problem.claim_system_down(no_answer)
+    :canceled => fail Problem.canceled
+    :timed_out | :malformed | :cut_short(_) => fail Problem.claim_system_down(no_answer)
   }
 }
 
@@ -85,7 +89,7 @@ fn send(revision: Revision) {
   match PolicySystems.send(revision) {
     :accepted => {}
     :down(reason) => fail Problem.policy_systems_down(reason)
-    :timed_out | :canceled | :malformed | :cut_short(_) =>
-      fail Problem.policy_systems_down(no_answer)
+    :canceled => fail Problem.canceled
+    :timed_out | :malformed | :cut_short(_) => fail Problem.policy_systems_down(no_answer)
   }
 }

@@ -36,6 +36,7 @@ pub type Problem =
   | store_down(Text)
   | claim_system_down(Text)
   | policy_systems_down(Text)
+  | canceled
   | wrong_ledger
   | id_reused
   | unknown_trigger
@@ -47,6 +48,7 @@ Problem is Shown {
       :store_down(reason) => "the ledger store is unavailable: {reason}"
       :claim_system_down(reason) => "the claim system is unavailable: {reason}"
       :policy_systems_down(reason) => "the policy systems are unavailable: {reason}"
+      :canceled => "the work was canceled"
       :wrong_ledger => "the ledger store returned an outdated ledger, or another employer's"
       :id_reused => "the employer already has a different trigger with that id"
       :unknown_trigger => "that trigger hasn't been recorded"

@@ -159,3 +159,20 @@ test "a store that's down isn't mistaken for having nothing to do" {
   LedgerStore.pending.answer_next(each(:down("closed"), :timed_out))
   expect run_pending() fails :store_down(_)
 }
+
+test "a cancel isn't reported as an outage" {
+  record(closing("T-1"))
+  match each(0..4) {
+    0 => LedgerStore.load.answer_next(:canceled)
+    1 => LedgerStore.save.answer_next(:canceled)
+    2 => ClaimSystem.current_claims.answer_next(:canceled)
+    else => PolicySystems.send.answer_next(:canceled)
+  }
+
+  expect run("acme", "T-1") fails :canceled
+  expect run("acme", "T-1").number == 1
+}
+
+test "a problem's message says which system is down, and why" {
+  expect "{Problem.claim_system_down("closed")}" == "the claim system is unavailable: closed"
+}
