@@ -1,0 +1,53 @@
+// Runs a large book of small employers, and then one very large employer, through the package.
+
+import rerate { Claim, ClaimId, Rating, Revision, Trigger, Valuation, Window }
+import rerate { ClaimSystem, LedgerStore, MemoryStore, PolicySystems }
+import time { Date }
+
+shared type SameClaims { claims: Map<ClaimId, Claim> }
+type AcceptAll {}
+
+SameClaims is ClaimSystem {
+  fn current_claims(self, _rating: Rating) -> ClaimSystem.current_claims { :found(@claims) }
+}
+
+AcceptAll is PolicySystems {
+  fn send(self, _revision: Revision) -> PolicySystems.send { :accepted }
+}
+
+// Each claim nets $900, which is just what's expected, so every modifier should be 1.00.
+fn check_book(employers: Size, triggers_each: Size, claims_each: Size) {
+  date = Date { year: 2026, month: 7, day: 1 }
+  one = Claim { valuations: [Valuation { date, incurred: 1_000_00 }], recoveries: [100_00] }
+  claims = Map.of_pairs(List.filled_by(claims_each, n => ("C-{n}", one)))
+  started = Clock.monotonic()
+
+  with LedgerStore = MemoryStore.new(),
+      ClaimSystem = SameClaims { claims },
+      PolicySystems = AcceptAll {} {
+    for employer in 0..employers {
+      rating = Rating {
+        employer: "E-{employer}",
+        effective_date: date,
+        window: Window { first_day: date, last_day: date },
+        expected_losses: 900_00 * claims_each,
+        credibility: 1,
+      }
+
+      for n in 0..triggers_each {
+        rerate.record(Trigger { id: "T-{n}", rating, event: :claim_closed("C-{n}"), date })
+      }
+    }
+
+    right = rerate.run_pending().count(outcome => outcome is :revised(made) and made.modifier == 1)
+    if right != employers * triggers_each { panic("only {right} revisions were right") }
+    if not rerate.run_pending().is_empty() { panic("a trigger is still pending") }
+  }
+
+  Console.print("{employers} × {triggers_each} triggers took {Clock.monotonic() - started}")
+}
+
+fn main() {
+  check_book(employers: 50_000, triggers_each: 3, claims_each: 10)
+  check_book(employers: 1, triggers_each: 1_000, claims_each: 5_000)
+}
