@@ -94,6 +94,21 @@ pub fn run(employer: EmployerId, id: TriggerId) -> Revision fails Problem
       and expected_version == stored.version()
   }
 
+  // A revision is only saved as sent once the policy systems have accepted it, and a new one is
+  // made from the claims that were just fetched for its rating.
+  claim before LedgerStore.save(changed, _) {
+    last LedgerStore.load(_) returned :found(stored)
+      and if stored.unsent_revision() is some(due) {
+        any PolicySystems.send(sent) returned :accepted { sent == due }
+      } else {
+        changed.unsent == id
+          and changed.unsent_revision() is some(made)
+          and any ClaimSystem.current_claims(rating) returned :found(claims) {
+            rating == made.trigger.rating and made.is_based_on(claims)
+          }
+      }
+  }
+
   claim if succeeds {
     last LedgerStore.load(_) returned :found(stored)
       and stored.employer == employer
@@ -120,21 +135,6 @@ fn next_step(ledger: Ledger, id: TriggerId) -> Ledger {
   proved require ledger.triggers.has(id) and not ledger.is_finished(id)
 
   claim if succeeds { result.follows(ledger) }
-
-  // A revision is only marked as sent once it has been accepted.
-  claim if succeeds and ledger.unsent_revision() is some(revision) {
-    any PolicySystems.send(sent) returned :accepted { sent == revision }
-      and identical(result.revisions, ledger.revisions)
-  }
-
-  // A new one is made from the claims that were just fetched for its rating.
-  claim if succeeds and ledger.unsent is none {
-    result.unsent == id
-      and result.unsent_revision() is some(revision)
-      and any ClaimSystem.current_claims(rating) returned :found(claims) {
-        rating == revision.trigger.rating and revision.is_based_on(claims)
-      }
-  }
 
   var changed = copy ledger
   if ledger.unsent_revision() is some(revision) {
