@@ -15,3 +15,13 @@
 5. Lower losses never give a higher modifier.
 6. A recorded trigger is never lost. It stays pending until the policy systems have accepted its revision.
 7. A revision made from older valuations never replaces one made from newer ones.
+
+## Other rules
+- Of two valuations of a claim on one day, the later in the list counts. A valuation counts whatever its date, even one after the trigger or in the future.
+- A claim with no valuations counts as zero. A recovery can't be negative, so the claim system leaves out one that was reversed.
+- A trigger's id is unique among its employer's triggers. An event that affects several ratings needs a trigger for each, with different ids.
+- A trigger keeps the rating that it was recorded with, and can't be changed or withdrawn. To correct one, record another.
+- A trigger's event is only for the record. Its claim needn't be among those that are fetched, since it may have been struck from the experience.
+- A revision is sent even if the modifier is unchanged, since its date may differ from the last one's.
+- While one of an employer's revisions is unsent, no newer one is made. The next handler that has work to do for that employer sends it first. Other employers aren't held up.
+- A trigger whose losses or modifier are too large to hold fails with `too_large`, and stays pending.
