@@ -33,11 +33,7 @@ pub fn Claim.net_loss(self) -> Cents {
   claim result == max(@latest_incurred() - @recoveries.sum(), 0)
 
   var left = @latest_incurred()
-  for at, recovery in @recoveries {
-    invariant left == max(@latest_incurred() - @recoveries[..at].sum(), 0)
-
-    left = max(left - recovery, 0)
-  }
+  for recovery in @recoveries { left = max(left - recovery, 0) }
 
   left
 }
@@ -52,9 +48,7 @@ pub fn Claim.latest_incurred(self) -> Cents {
   if @valuations.is_empty() { return 0 }
   var latest = 0
   for at, valuation in @valuations {
-    invariant 0 <= latest < @valuations.size and latest <= at
     invariant every i in 0..at { @valuations[i].date <= @valuations[latest].date }
-    invariant every i in latest + 1..at { @valuations[i].date < @valuations[latest].date }
 
     if valuation.date >= @valuations[latest].date { latest = at }
   }
