@@ -28,6 +28,10 @@ pub fn Ledger.new(employer: EmployerId) -> Ledger {
 
 // Counts the changes so far. Recording a trigger, revising and marking as sent are one each.
 pub fn Ledger.version(self) -> Int {
+  // The store takes version 0 to mean that it has no ledger.
+  claim result >= 0
+  claim (result == 0) == (@triggers.is_empty() and @revisions.is_empty())
+
   @triggers.size + 2 * @revisions.size - (if @unsent is none { 0 } else { 1 })
 }
 

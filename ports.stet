@@ -36,9 +36,8 @@ fn load(employer: EmployerId, newer_than: Int = -1) -> Ledger {
     result.employer == employer and result.version() > newer_than
   }
 
-  claim if succeeds and result.version() > 0 {
-    last LedgerStore.load returned :found(stored) and identical(stored, result)
-  }
+  claim if succeeds { was_just_loaded(result) }
+  claim before LedgerStore.load(asked) { asked == employer }
 
   ledger = match LedgerStore.load(employer) {
     :found(stored) => stored
@@ -50,6 +49,13 @@ fn load(employer: EmployerId, newer_than: Int = -1) -> Ledger {
 
   if ledger.employer != employer or ledger.version() <= newer_than { fail Problem.wrong_ledger }
   ledger
+}
+
+// The store's latest answer was this ledger, or else that it has none and this one is empty. No
+// other answer counts, so an outage can't pass for an empty ledger.
+spec fn was_just_loaded(ledger: Ledger) -> Bool {
+  (last LedgerStore.load(_) returned :found(stored) and identical(stored, ledger))
+    or (last LedgerStore.load(_) returned :missing and ledger.version() == 0)
 }
 
 // Returns false if another worker changed the ledger first.

@@ -116,6 +116,13 @@ pub fn run(employer: EmployerId, id: TriggerId) -> Revision fails Problem
       and stored.revisions[id] == result
   }
 
+  // A trigger is only called unknown on the store's word, and never because of an outage.
+  claim before LedgerStore.load(asked) { asked == employer }
+  claim if fails Problem.unknown_trigger {
+    last LedgerStore.load(_) returned :missing
+      or (last LedgerStore.load(_) returned :found(stored) and not stored.triggers.has(id))
+  }
+
   var seen_version = -1
   loop {
     ledger = load(employer, newer_than: seen_version)
@@ -149,4 +156,12 @@ fn next_step(ledger: Ledger, id: TriggerId) -> Ledger {
 }
 
 // Returns all that's been recorded for an employer, including its revisions.
-pub fn ledger_of(employer: EmployerId) -> Ledger fails Problem uses LedgerStore { load(employer) }
+pub fn ledger_of(employer: EmployerId) -> Ledger fails Problem uses LedgerStore {
+  claim before LedgerStore.load(asked) { asked == employer }
+  claim if succeeds { result.employer == employer and was_just_loaded(result) }
+  claim succeeds
+    == (last LedgerStore.load(_) returned :missing
+      or (last LedgerStore.load(_) returned :found(stored) and stored.employer == employer))
+
+  load(employer)
+}

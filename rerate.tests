@@ -160,6 +160,29 @@ test "a store that's down isn't mistaken for having nothing to do" {
   expect run_pending() fails :store_down(_)
 }
 
+test "a store that can't be read isn't mistaken for an empty ledger" {
+  record(closing("T-1"))
+  match each(0..5) {
+    0 => LedgerStore.load.answer_next(:down("closed"))
+    1 => LedgerStore.load.answer_next(:timed_out)
+    2 => LedgerStore.load.answer_next(:malformed)
+    3 => LedgerStore.load.answer_next(:cut_short(:missing))
+    else => LedgerStore.load.answer_next(:cut_short(:found(Ledger.new("acme"))))
+  }
+
+  match each(0..3) {
+    0 => expect ledger_of("acme") fails :store_down(_)
+    1 => expect run("acme", "T-1") fails :store_down(_)
+    else => expect record(closing("T-2")) fails :store_down(_)
+  }
+
+  expect LedgerStore.save.calls.size == 1 and ledger_of("acme").pending() == [closing("T-1")]
+}
+
+test "an employer that the store doesn't have has an empty ledger" {
+  expect ledger_of("acme") == Ledger.new("acme")
+}
+
 test "a cancel isn't reported as an outage" {
   record(closing("T-1"))
   match each(0..4) {
