@@ -4,6 +4,24 @@ part of rerate
 // its handler is made again from that.
 pub type Handler { pub readonly trigger: Trigger, rerate: later fn() -> Revision fails Problem }
 
+fn Handler.new(trigger: Trigger) -> Handler {
+  claim result.trigger == trigger
+
+  Handler {
+    trigger,
+    rerate: () => {
+      // A proof can't follow a call of a later function, so what it does is claimed here.
+      claim run(trigger.rating.employer, trigger.id) called
+      claim if succeeds {
+        result.trigger.rating.employer == trigger.rating.employer
+          and result.trigger.id == trigger.id
+      }
+
+      run(trigger.rating.employer, trigger.id)
+    },
+  }
+}
+
 // Does what `run` does for this handler's trigger, and is as safe to repeat.
 pub fn Handler.run(self) -> Revision fails Problem uses tasks { @rerate() }
 
@@ -11,18 +29,40 @@ pub fn Handler.run(self) -> Revision fails Problem uses tasks { @rerate() }
 // handlers inside one `runs.keeping`, with the providers around that.
 pub fn pending_handlers() -> List<Handler> fails Problem
     uses LedgerStore, ClaimSystem, PolicySystems {
-  load_pending()
-    .map(trigger => Handler { trigger, rerate: () => run(trigger.rating.employer, trigger.id) })
+  // Only the store's whole list will do, and not one that was cut short.
+  claim succeeds == (last LedgerStore.pending returned :found(_))
+  claim if succeeds {
+    last LedgerStore.pending returned :found(listed)
+      and result.size == listed.size
+      and every at, handler in result { handler.trigger == listed[at] }
+  }
+
+  load_pending().map(Handler.new)
 }
 
 pub type Outcome = revised(Revision) | failed(Trigger, Problem)
 
 // Runs each pending handler once. One that fails stays pending, and doesn't stop the rest.
 pub fn run_pending() -> List<Outcome> fails Problem uses LedgerStore, ClaimSystem, PolicySystems {
+  claim succeeds == (last LedgerStore.pending returned :found(_))
+  claim if succeeds {
+    last LedgerStore.pending returned :found(listed)
+      and Handler.run.calls.size == listed.size
+      and result.size == listed.size
+      and every at, outcome in result {
+        if outcome is :failed(trigger, _) { trigger == listed[at] }
+      }
+  }
+
   runs.keeping(() => pending_handlers().map(handler => handler.outcome()))
 }
 
 fn Handler.outcome(self) -> Outcome {
+  claim match result {
+    :revised(revision) => Handler.run returned revision
+    :failed(trigger, problem) => trigger == @trigger and Handler.run failed problem
+  }
+
   revision = @run() catch problem { return :failed(@trigger, problem) }
   :revised(revision)
 }

@@ -74,6 +74,10 @@ fn save(ledger: Ledger, earlier: Ledger) -> Bool {
 }
 
 fn load_pending() -> List<Trigger> {
+  claim if succeeds {
+    last LedgerStore.pending returned :found(listed) and result == listed
+  }
+
   match LedgerStore.pending() {
     :found(triggers) => triggers
     :down(reason) => fail Problem.store_down(reason)

@@ -156,8 +156,34 @@ test "a handler that fails doesn't hold up the others, and runs again the next t
 }
 
 test "a store that's down isn't mistaken for having nothing to do" {
-  LedgerStore.pending.answer_next(each(:down("closed"), :timed_out))
+  LedgerStore.pending.answer_next(each(:down("closed"), :timed_out, :malformed))
   expect run_pending() fails :store_down(_)
+}
+
+test "a list that was cut short isn't mistaken for all that's pending" {
+  for id in ["T-1", "T-2"] { record(closing(id)) }
+  LedgerStore.pending.answer_next(:cut_short(:found([closing("T-1")])))
+  if each(false, true) {
+    expect run_pending() fails :store_down(_)
+  } else {
+    runs.keeping(() => { expect pending_handlers() fails :store_down(_) })
+  }
+
+  expect PolicySystems.received == []
+}
+
+test "each handler runs its own trigger, whatever its date or employer" {
+  triggers = [
+    closing("T-1", "9999-12-31"),
+    closing("T-2", "0000-01-01"),
+    closing("T-1", "2028-01-01", employer: "bolt"),
+    closing("T-2", "2026-09-15", employer: "bolt"),
+  ]
+  for trigger in triggers { record(trigger) }
+
+  outcomes = run_pending()
+  expect PolicySystems.received.map(revision => revision.trigger) == triggers
+  expect outcomes == PolicySystems.received.map(Outcome.revised)
 }
 
 test "a store that can't be read isn't mistaken for an empty ledger" {
@@ -194,6 +220,9 @@ test "a cancel isn't reported as an outage" {
 
   expect run("acme", "T-1") fails :canceled
   expect run("acme", "T-1").number == 1
+
+  LedgerStore.pending.answer_next(:canceled)
+  expect run_pending() fails :canceled
 }
 
 test "a problem's message says which system is down, and why" {
