@@ -31,6 +31,14 @@ test "JSON that breaks a ledger's rules is refused" {
     (`"unsent":"T-2"`, `"unsent":"T-3"`),
     (`"id":"T-2"`, `"id":"T-1"`),
     (`"number":1`, `"number":3`),
+    (`"modifier":0.80`, `"modifier":0.81`),
+    (`"modifier":0.80`, `"modifier":-1.08`),
+    (`"losses":600000`, `"losses":700000`),
+    (`"losses":600000`, `"losses":9223372036854775807`),
+    (`"expected_losses":1000000`, `"expected_losses":2000000`),
+    (`"expected_losses":1000000`, `"expected_losses":0`),
+    (`"credibility":0.5000`, `"credibility":0.6000`),
+    (`"credibility":0.5000`, `"credibility":1.4000`),
   )
   saved = json.encode(busy_ledger())
   expect saved.contains(right)

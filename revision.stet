@@ -51,6 +51,12 @@ pub type Revision {
     @applies_from == @trigger.rating.effective_date
   }
 
+  // The modifier is the one for these losses, so it never turns a premium into a payment.
+  claim modifier_for(@losses, @trigger.rating.expected_losses, @trigger.rating.credibility)
+      == @modifier,
+    "its modifier doesn't follow from its losses and rating"
+  claim @modifier >= 0
+
 pub Revision is Json
 
 // Returns none if the losses or the modifier are too large to hold.
