@@ -15,7 +15,11 @@ pub type Ledger {
 
   // Each revision is filed under its own trigger, so no trigger has two.
   claim every id, revision in @revisions { @triggers.get(id) == revision.trigger }
+
+  // The policy systems ignore a number that they've had, so no two revisions may share one. The
+  // order of the entries can't be relied on for that, since a database may rearrange JSON's keys.
   claim every _, revision in @revisions { revision.number <= @revisions.size }
+  claim are_numbered_once(@revisions), "two of its revisions have the same number"
   claim if @unsent is some(id) { @revisions.get(id)?.number == @revisions.size }
 
 pub Ledger is Json
@@ -91,4 +95,39 @@ pub spec fn Ledger.follows(self, earlier: Ledger) -> Bool {
     and @version() == earlier.version() + 1
     and (every id, trigger in earlier.triggers { @triggers.get(id) == trigger })
     and (every id, revision in earlier.revisions { @revisions.get(id) == revision })
+}
+
+// Whether the numbers are 1 to n, in any order. Each read of a ledger runs this, so it doesn't
+// compare every pair.
+fn are_numbered_once(revisions: Map<TriggerId, Revision>) -> Bool {
+  claim never panics
+  claim result == every id, revision in revisions {
+    revision.number <= revisions.size
+      and every other_id, other in revisions { id == other_id or revision.number != other.number }
+  }
+
+  var is_used = List.filled(revisions.size, false)
+  for _, revision in revisions {
+    invariant is_used.size == revisions.size
+    invariant every id, done in revisions {
+      _rest.has(id) or (done.number <= revisions.size and is_used[done.number - 1])
+    }
+
+    invariant every at, used in is_used {
+      if used {
+        any id, done in revisions { not _rest.has(id) and done.number == at + 1 }
+      }
+    }
+
+    invariant every id, done in revisions {
+      every other_id, other in revisions {
+        _rest.has(id) or _rest.has(other_id) or id == other_id or done.number != other.number
+      }
+    }
+
+    if revision.number > revisions.size or is_used[revision.number - 1] { return false }
+    is_used[revision.number - 1] = true
+  }
+
+  true
 }

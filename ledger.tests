@@ -31,6 +31,8 @@ test "JSON that breaks a ledger's rules is refused" {
     (`"unsent":"T-2"`, `"unsent":"T-3"`),
     (`"id":"T-2"`, `"id":"T-1"`),
     (`"number":1`, `"number":3`),
+    (`"number":1`, `"number":2`),
+    (`"number":1`, `"number":0`),
     (`"modifier":0.80`, `"modifier":0.81`),
     (`"modifier":0.80`, `"modifier":-1.08`),
     (`"losses":600000`, `"losses":700000`),
@@ -43,4 +45,32 @@ test "JSON that breaks a ledger's rules is refused" {
   saved = json.encode(busy_ledger())
   expect saved.contains(right)
   expect json.try_decode<Ledger>(saved.replace(right, wrong)) is none
+}
+
+// The JSON of a ledger whose triggers are all finished, with these numbers on its revisions.
+fn numbered(numbers: [Int]) -> Text {
+  var ledger = Ledger.new("acme")
+  for n in 1..=numbers.size {
+    add_trigger(edit ledger, closing("T-{n}"))
+    _ = add_revision(edit ledger, "T-{n}", one_claim(n))
+    mark_sent(edit ledger)
+  }
+
+  var saved = json.encode(ledger)
+  for at, number in numbers {
+    losses = `,"losses":` + "{at + 1},"
+    saved = saved.replace(`"number":` + "{at + 1}{losses}", `"number":` + "{number}{losses}")
+  }
+
+  saved
+}
+
+test "stored revisions may be in any order, but have each number once" {
+  numbers: List<Int> = [each(1..=4), each(1..=4), each(1..=4)]
+  read_back = json.try_decode<Ledger>(numbered(numbers))
+  expect (read_back is not none) == (numbers.sorted() == [1, 2, 3])
+}
+
+test "JSON that lists two revisions under one trigger is refused" {
+  expect json.try_decode<Ledger>(numbered([1, 2]).replace("T-2", "T-1")) is none
 }
