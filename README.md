@@ -61,6 +61,17 @@ Each fails with a `Problem`, and is safe to repeat, even from several workers at
 
 The modifier is `(Z × losses + (1 − Z) × expected) / expected`, rounded half up to two places, where Z is the rating's credibility. Both ends of the window count as inside it. No revision applies before its rating's effective date.
 
+### Outside input
+Building a value that's out of range or blank panics. So pass outside input through these, which return none instead.
+
+| For | Call | It accepts |
+|-|-|-|
+| An amount | `Cents.of(n)` | 0 or more |
+| Expected losses | `ExpectedLosses.of(n)` | 1 or more |
+| A credibility | `Credibility.read("0.4")` or `Credibility.of_units(4000)` | 0 to 1, with up to four places |
+| A window | `Window.of(first_day, last_day)` | A last day that isn't before the first |
+| An id | `EmployerId.of(text)` or `TriggerId.of(text)` | Any text that isn't empty |
+
 ## What you provide
 The three ports are in ports.stet. Each call has 30 seconds to answer.
 - **`LedgerStore`** keeps one `Ledger` for each employer, which you can write with `json.encode`. `save` has to compare the stored version and write in one atomic step, as `UPDATE … WHERE employer = $1 AND version = $2` does, and store `ledger.version()` as the new one. memory_store.stet is a short example.
@@ -78,4 +89,4 @@ The three ports are in ports.stet. Each call has 30 seconds to answer.
 - The proofs are about one call. That each trigger ends up with exactly one revision across retries, crashes and racing workers, and that a stale revision never follows a fresher one, is tested by simulation. Both depend on your store's version check and on the policy systems ignoring repeats.
 - That `run_pending` and `pending_handlers` reach every pending trigger, `MemoryStore`, and writing a ledger as JSON.
 
-A ledger that's read from JSON is checked against the rules on dates and on one revision for each trigger. Amounts, credibility, windows and ids are checked as you build them, and one that's out of range or blank panics, so use `Cents.of(n)` and the like for outside input.
+A ledger that's read from JSON is checked against the rules on dates and on one revision for each trigger.

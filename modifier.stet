@@ -11,6 +11,23 @@ pub type ExpectedLosses = Int where it >= 1
 // How much weight the employer's own losses get, beside the expected ones.
 pub type Credibility = Decimal(4) where 0 <= it <= 1
 
+// Takes ten-thousandths, so 4000 is 0.4. Returns none if that isn't from 0 to 1.
+pub fn Credibility.of_units(units: Int) -> Credibility? {
+  claim never panics
+  claim (result is not none) == (0 <= units <= 10_000)
+  claim if result is some(credibility) { credibility.units == units }
+
+  if units < 0 or units > 10_000 { return none }
+  Credibility.units(units)
+}
+
+type FourPlaces = Decimal(4)
+
+// Reads text such as "0.4". Returns none if it isn't a number from 0 to 1, or needs rounding.
+pub fn Credibility.read(text: Str) -> Credibility? {
+  Credibility.of_units((try FourPlaces.read(text)).units)
+}
+
 // Returns (Z × losses + (1 − Z) × expected) / expected, where Z is the credibility, rounded half up
 // to two places. Returns none if that's too large for a Modifier.
 pub fn modifier_for(

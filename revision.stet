@@ -11,6 +11,18 @@ pub type TriggerId = Text where not it.is_empty(), "can't be blank"
 // The days on which a trigger makes its revision retroactive, including both ends.
 pub data Window { first_day: Date, last_day: Date } where first_day <= last_day
 
+// Returns none if the last day is before the first.
+pub fn Window.of(first_day: Date, last_day: Date) -> Window? {
+  claim never panics
+  claim (result is not none) == (first_day <= last_day)
+  claim if result is some(window) {
+    window.first_day == first_day and window.last_day == last_day
+  }
+
+  if last_day < first_day { return none }
+  Window { first_day, last_day }
+}
+
 // One employer's rating for one policy term.
 pub data Rating {
   employer: EmployerId,
