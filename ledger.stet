@@ -54,7 +54,7 @@ pub fn Ledger.unsent_revision(self) -> Revision? { @revisions[try @unsent] }
 pub fn add_trigger(edit ledger: Ledger, trigger: Trigger) {
   require trigger.rating.employer == ledger.employer, not ledger.triggers.has(trigger.id)
 
-  claim ledger.follows(old ledger)
+  claim ledger.adds_trigger(old ledger, trigger)
   claim ledger.triggers.get(trigger.id) == trigger and not ledger.is_finished(trigger.id)
   claim identical(ledger, Ledger { ..old ledger, triggers: ledger.triggers })
 
@@ -66,12 +66,10 @@ pub fn add_revision(edit ledger: Ledger, id: TriggerId, claims: Map<ClaimId, Cla
   require ledger.triggers.has(id), not ledger.revisions.has(id), ledger.unsent is none
 
   claim result == (revise(ledger.triggers[id], claims, 1) is not none)
-  claim if result { ledger.follows(old ledger) } else { identical(ledger, old ledger) }
   claim if result {
-    ledger.unsent == id
-      and ledger.revisions.get(id) is some(added)
-      and added.is_based_on(claims)
-      and every _, earlier in (old ledger).revisions { earlier.number < added.number }
+    ledger.adds_revision(old ledger, id, claims)
+  } else {
+    identical(ledger, old ledger)
   }
 
   revision = revise(ledger.triggers[id], claims, ledger.revisions.size + 1) else return false
@@ -83,8 +81,7 @@ pub fn add_revision(edit ledger: Ledger, id: TriggerId, claims: Map<ClaimId, Cla
 pub fn mark_sent(edit ledger: Ledger) {
   require ledger.unsent is not none
 
-  claim ledger.follows(old ledger)
-  claim identical(ledger, Ledger { ..old ledger, unsent: none })
+  claim ledger.marks_sent(old ledger)
 
   ledger.unsent = none
 }
@@ -95,6 +92,36 @@ pub spec fn Ledger.follows(self, earlier: Ledger) -> Bool {
     and @version() == earlier.version() + 1
     and (every id, trigger in earlier.triggers { @triggers.get(id) == trigger })
     and (every id, revision in earlier.revisions { @revisions.get(id) == revision })
+}
+
+// These three say all that may change from one version of a ledger to the next.
+
+pub spec fn Ledger.adds_trigger(self, earlier: Ledger, trigger: Trigger) -> Bool {
+  @follows(earlier)
+    and not earlier.triggers.has(trigger.id)
+    and @triggers.get(trigger.id) == trigger
+    and identical(@revisions, earlier.revisions)
+    and @unsent == earlier.unsent
+}
+
+pub spec fn Ledger.adds_revision(
+  self,
+  earlier: Ledger,
+  id: TriggerId,
+  claims: Map<ClaimId, Claim>,
+) -> Bool {
+  @follows(earlier)
+    and identical(@triggers, earlier.triggers)
+    and earlier.unsent is none
+    and @unsent == id
+    and (every other, _ in @revisions { earlier.revisions.has(other) == (other != id) })
+    and @revisions.get(id) is some(added)
+    and added.is_based_on(claims)
+    and every _, revision in earlier.revisions { revision.number < added.number }
+}
+
+pub spec fn Ledger.marks_sent(self, earlier: Ledger) -> Bool {
+  @follows(earlier) and identical(self, Ledger { ..earlier, unsent: none })
 }
 
 // Whether the numbers are 1 to n, in any order. Each read of a ledger runs this, so it doesn't

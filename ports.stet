@@ -55,7 +55,8 @@ fn load(employer: EmployerId, newer_than: Int = -1) -> Ledger {
 // other answer counts, so an outage can't pass for an empty ledger.
 spec fn was_just_loaded(ledger: Ledger) -> Bool {
   (last LedgerStore.load(_) returned :found(stored) and identical(stored, ledger))
-    or (last LedgerStore.load(_) returned :missing and ledger.version() == 0)
+    or (last LedgerStore.load(_) returned :missing
+      and identical(ledger, Ledger.new(ledger.employer)))
 }
 
 // Returns false if another worker changed the ledger first.

@@ -57,9 +57,31 @@ Problem is Shown {
   }
 }
 
+// A call that's added later can't go round the claims of `record` and `run`.
+claim never uses LedgerStore.save except [record, run]
+claim never uses PolicySystems.send except [run]
+
 // Saves a trigger, so that its handler can run later. Recording the same one again does nothing, so
 // a call that failed can be repeated.
 pub fn record(trigger: Trigger) fails Problem uses LedgerStore {
+  // A save adds just this trigger to what was just loaded, and asks to replace just that version.
+  claim before LedgerStore.load(asked) { asked == trigger.rating.employer }
+  claim before LedgerStore.save(changed, expected_version) {
+    if last LedgerStore.load(_) returned :found(stored) {
+      changed.adds_trigger(stored, trigger) and expected_version == stored.version()
+    } else {
+      last LedgerStore.load(_) returned :missing
+        and changed.adds_trigger(Ledger.new(trigger.rating.employer), trigger)
+        and expected_version == 0
+    }
+  }
+
+  claim if fails Problem.id_reused {
+    last LedgerStore.load(_) returned :found(stored)
+      and stored.triggers.get(trigger.id) is some(earlier)
+      and earlier != trigger
+  }
+
   claim if succeeds {
     (any LedgerStore.save(saved, _) returned :saved { saved.triggers.get(trigger.id) == trigger })
       or any LedgerStore.load(_) returned :found(stored) {
@@ -69,6 +91,8 @@ pub fn record(trigger: Trigger) fails Problem uses LedgerStore {
 
   var ledger = load(trigger.rating.employer)
   while not ledger.triggers.has(trigger.id) {
+    invariant was_just_loaded(ledger) and ledger.employer == trigger.rating.employer
+
     var changed = copy ledger
     add_trigger(edit changed, trigger)
     if save(changed, ledger) { return }
@@ -95,17 +119,18 @@ pub fn run(employer: EmployerId, id: TriggerId) -> Revision fails Problem
   }
 
   // A revision is only saved as sent once the policy systems have accepted it, and a new one is
-  // made from the claims that were just fetched for its rating.
+  // made from claims that were fetched for its rating since the latest load.
   claim before LedgerStore.save(changed, _) {
     last LedgerStore.load(_) returned :found(stored)
       and if stored.unsent_revision() is some(due) {
-        any PolicySystems.send(sent) returned :accepted { sent == due }
+        changed.marks_sent(stored)
+          and any PolicySystems.send(sent) returned :accepted { sent == due }
       } else {
-        changed.unsent == id
-          and changed.unsent_revision() is some(made)
-          and any ClaimSystem.current_claims(rating) returned :found(claims) {
-            rating == made.trigger.rating and made.is_based_on(claims)
+        after LedgerStore.load(_) returned _ {
+          any ClaimSystem.current_claims(rating) returned :found(claims) {
+            stored.triggers.get(id)?.rating == rating and changed.adds_revision(stored, id, claims)
           }
+        }
       }
   }
 
