@@ -59,11 +59,34 @@ spec fn was_just_loaded(ledger: Ledger) -> Bool {
       and identical(ledger, Ledger.new(ledger.employer)))
 }
 
+// A provider's latest answer accounts for this problem.
+spec fn is_providers_fault(problem: Problem, employer: EmployerId) -> Bool {
+  match problem {
+    :store_down(_) => (last LedgerStore.load(_) returned answer
+        and answer is not (:found(_) | :missing))
+      or (last LedgerStore.save(_, _) returned answer and answer is not (:saved | :conflict))
+    :claim_system_down(_) =>
+      last ClaimSystem.current_claims(_) returned answer and answer is not :found(_)
+    :policy_systems_down(_) =>
+      last PolicySystems.send(_) returned answer and answer is not :accepted
+    :canceled => last LedgerStore.load(_) returned :canceled
+      or last LedgerStore.save(_, _) returned :canceled
+      or last ClaimSystem.current_claims(_) returned :canceled
+      or last PolicySystems.send(_) returned :canceled
+    :wrong_ledger => (last LedgerStore.load(_) returned :found(stored)
+        and (stored.employer != employer
+          or (last LedgerStore.save(_, version) returned _ and stored.version() <= version)))
+      or (last LedgerStore.load(_) returned :missing and LedgerStore.save called)
+    :id_reused | :unknown_trigger | :too_large => false
+  }
+}
+
 // Returns false if another worker changed the ledger first.
 fn save(ledger: Ledger, earlier: Ledger) -> Bool {
   proved require ledger.follows(earlier)
 
   claim if succeeds and result { LedgerStore.save returned :saved }
+  claim last LedgerStore.save(_, version) returned _ and version == earlier.version()
 
   match LedgerStore.save(ledger, earlier.version()) {
     :saved => true

@@ -10,7 +10,7 @@ import runs
 import ./ledger as ledgers { add_revision, add_trigger, mark_sent }
 import ./losses
 import ./modifier
-import ./revision as revisions
+import ./revision as revisions { revise }
 
 pub type Cents = losses.Cents
 pub type Claim = losses.Claim
@@ -76,10 +76,15 @@ pub fn record(trigger: Trigger) fails Problem uses LedgerStore {
     }
   }
 
-  claim if fails Problem.id_reused {
-    last LedgerStore.load(_) returned :found(stored)
-      and stored.triggers.get(trigger.id) is some(earlier)
-      and earlier != trigger
+  // It refuses a trigger only if its id is taken.
+  claim if fails problem {
+    if problem is :id_reused {
+      last LedgerStore.load(_) returned :found(stored)
+        and stored.triggers.get(trigger.id) is some(earlier)
+        and earlier != trigger
+    } else {
+      is_providers_fault(problem, trigger.rating.employer)
+    }
   }
 
   claim if succeeds {
@@ -141,15 +146,25 @@ pub fn run(employer: EmployerId, id: TriggerId) -> Revision fails Problem
       and stored.revisions[id] == result
   }
 
-  // A trigger is only called unknown on the store's word, and never because of an outage.
+  // It never fails without cause. So a trigger is only called unknown on the store's word.
   claim before LedgerStore.load(asked) { asked == employer }
-  claim if fails Problem.unknown_trigger {
-    last LedgerStore.load(_) returned :missing
-      or (last LedgerStore.load(_) returned :found(stored) and not stored.triggers.has(id))
+  claim if fails problem {
+    match problem {
+      :unknown_trigger => last LedgerStore.load(_) returned :missing
+        or (last LedgerStore.load(_) returned :found(stored) and not stored.triggers.has(id))
+      :too_large => last LedgerStore.load(_) returned :found(stored)
+        and stored.triggers.get(id) is some(trigger)
+        and last ClaimSystem.current_claims(_) returned :found(claims)
+        and revise(trigger, claims, 1) is none
+      else => is_providers_fault(problem, employer)
+    }
   }
 
   var seen_version = -1
   loop {
+    invariant seen_version == -1
+      or (last LedgerStore.save(_, version) returned _ and version == seen_version)
+
     ledger = load(employer, newer_than: seen_version)
     if not ledger.triggers.has(id) { fail Problem.unknown_trigger }
     if ledger.is_finished(id) { return ledger.revisions[id] }
