@@ -42,12 +42,17 @@ pub fn Ledger.version(self) -> Int {
 // Returns the triggers that have no revision yet, or an unsent one, in the order of recording.
 pub fn Ledger.pending(self) -> List<Trigger> {
   claim every id, trigger in @triggers { result.has(trigger) == not @is_finished(id) }
+  claim every trigger in result { @triggers.get(trigger.id) == trigger }
 
   @triggers.values().filter(trigger => not @is_finished(trigger.id))
 }
 
 // Whether the policy systems have accepted this trigger's revision.
-pub fn Ledger.is_finished(self, id: TriggerId) -> Bool { @revisions.has(id) and @unsent != id }
+pub fn Ledger.is_finished(self, id: TriggerId) -> Bool {
+  claim result == (@revisions.get(id) is some(revision) and @unsent_revision() != revision)
+
+  @revisions.has(id) and @unsent != id
+}
 
 pub fn Ledger.unsent_revision(self) -> Revision? { @revisions[try @unsent] }
 
