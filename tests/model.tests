@@ -1,0 +1,209 @@
+// Takes generated steps for several employers, and compares the package with plain lists.
+
+import rerate { Claim, ClaimId, Rating, Revision, Trigger, Valuation, Window }
+import rerate { ClaimSystem, LedgerStore, MemoryStore, PolicySystems }
+import time { Date }
+import ../samples { day }
+
+// With so few of each, steps often name the same one.
+type Employer = acme | bolt | cole
+type Id = a | b | c | d
+type Amount = Int where 0 <= it <= 1_000_000_00
+
+table When    | date: Str {
+  long_before | "0000-01-01"
+  day_before  | "2026-06-30"
+  first_day   | "2026-08-01"
+  last_day    | "2026-12-31"
+  day_after   | "2027-01-01"
+  far_ahead   | "9999-12-31"
+}
+
+type Step =
+  | record(Employer, Id, When)
+  | revalue(Employer, Id, Amount)
+  | recover(Employer, Id, Amount)
+  | run(Employer, Id)
+  | run_pending
+  | close_or_open_desk
+
+shared type ClaimFile { claims: Map<Text, Map<ClaimId, Claim>> = Map() }
+
+ClaimFile is ClaimSystem {
+  fn current_claims(self, rating: Rating) -> ClaimSystem.current_claims {
+    :found(@claims.get(rating.employer) else Map())
+  }
+}
+
+fn ClaimFile.revalue(edit self, employer: Str, id: Str, incurred: Amount) {
+  edit claims = @claims.get_or_insert(employer, Map())
+  edit one = claims.get_or_insert(id, Claim { valuations: [] })
+  one.valuations.push(Valuation { date: day("2026-01-31"), incurred })
+}
+
+fn ClaimFile.recover(edit self, employer: Str, id: Str, amount: Amount) {
+  edit claims = @claims.get_or_insert(employer, Map())
+  claims.get_or_insert(id, Claim { valuations: [] }).recoveries.push(amount)
+}
+
+shared type Desk { is_open: Bool = true, received: List<Revision> = [] }
+
+Desk is PolicySystems {
+  fn send(edit self, revision: Revision) -> PolicySystems.send {
+    if not @is_open { return :down("closed") }
+    @received.push(revision)
+    :accepted
+  }
+}
+
+with LedgerStore = MemoryStore.new(), ClaimSystem = ClaimFile {}, PolicySystems = Desk {}
+
+fn trigger_for(employer: Employer, id: Id, when: When) -> Trigger {
+  rating = Rating {
+    employer: employer.name,
+    effective_date: day("2026-07-01"),
+    window: Window { first_day: day("2026-08-01"), last_day: day("2026-12-31") },
+    expected_losses: 100,
+    credibility: 1,
+  }
+
+  Trigger { id: id.name, rating, event: :claim_closed(id.name), date: day(when.date) }
+}
+
+// What a revision should say. With the rating above, each cent of losses is 0.01 of the modifier.
+data Expected { trigger: Trigger, number: Int, losses: Int, is_retroactive: Bool, from: Date }
+
+fn summary(revision: Revision) -> Expected {
+  expect revision.modifier.units == revision.losses
+  Expected {
+    trigger: revision.trigger,
+    number: revision.number,
+    losses: revision.losses,
+    is_retroactive: revision.is_retroactive,
+    from: revision.applies_from,
+  }
+}
+
+data Entry { employer: Employer, id: Id, when: When, made: Expected? = none, is_sent: Bool = false }
+
+type Model {
+  entries: List<Entry> = [],
+  incurred: Map<(Employer, Id), Int> = Map(),
+  recovered: Map<(Employer, Id), Int> = Map(),
+  is_desk_open: Bool = true,
+  sent: List<Expected> = [],
+}
+
+fn Model.find(self, employer: Employer, id: Id) -> Int? {
+  @entries.find_where(entry => entry.employer == employer and entry.id == id)
+}
+
+// Sends the employer's unsent revision, if it has one. Returns false if that's refused.
+fn Model.flush(edit self, employer: Employer) -> Bool {
+  for edit entry in @entries {
+    if entry.employer == employer and not entry.is_sent and entry.made is some(made) {
+      if not @is_desk_open { return false }
+      @sent.push(made)
+      entry.is_sent = true
+    }
+  }
+
+  true
+}
+
+// Returns none if the policy systems are down.
+fn Model.run(edit self, at: Int) -> Expected? {
+  Entry { employer, id, when, made, is_sent } = copy @entries[at]
+  if is_sent { return made }
+  if not @flush(employer) { return none }
+  if made is not none { return made }
+
+  losses = Id.all.sum(each => {
+    max((@incurred.get((employer, each)) else 0) - (@recovered.get((employer, each)) else 0), 0)
+  })
+
+  @entries[at].made = Expected {
+    trigger: trigger_for(employer, id, when),
+    number: 1 + @entries.count(entry => entry.employer == employer and entry.made is not none),
+    losses,
+    is_retroactive: when is :first_day | :last_day,
+    from: day(if when is :day_after | :far_ahead { when.date } else { "2026-07-01" }),
+  }
+
+  if @flush(employer) { @entries[at].made } else { none }
+}
+
+// Runs what's pending in the order that the store lists it, which the package doesn't choose.
+fn check_run_pending(edit model: Model) {
+  pending = model.entries.filter(entry => not entry.is_sent)
+  outcomes = rerate.run_pending()
+  expect outcomes.size == pending.size
+
+  var reached = List<Trigger>()
+  for outcome in outcomes {
+    trigger = match outcome {
+      :revised(revision) => revision.trigger
+      :failed(pending_trigger, _) => pending_trigger
+    }
+
+    at = model.entries.find_where(entry => entry.trigger() == trigger) else panic("it was recorded")
+    if model.run(at) is some(made) {
+      expect outcome is :revised(revision) and summary(revision) == made
+    } else {
+      expect outcome is :failed(_, :policy_systems_down(_))
+    }
+
+    reached.push(trigger)
+  }
+
+  expect pending.all(entry => reached.has(entry.trigger()))
+}
+
+fn Entry.trigger(self) -> Trigger { trigger_for(@employer, @id, @when) }
+
+fn take_step(edit model: Model, step: Step) {
+  match step {
+    :record(employer, id, when) => {
+      trigger = trigger_for(employer, id, when)
+      if model.find(employer, id) is none { model.entries.push(Entry { employer, id, when }) }
+      if model.entries.any(entry => entry.trigger() == trigger) {
+        expect rerate.record(trigger) succeeds
+      } else {
+        expect rerate.record(trigger) fails :id_reused
+      }
+    }
+    :revalue(employer, id, amount) => {
+      ClaimSystem.revalue(employer.name, id.name, amount)
+      model.incurred[(employer, id)] = amount
+    }
+    :recover(employer, id, amount) => {
+      ClaimSystem.recover(employer.name, id.name, amount)
+      model.recovered.get_or_insert((employer, id), 0) += amount
+    }
+    :run(employer, id) => if model.find(employer, id) is not some(at) {
+      expect rerate.run(employer.name, id.name) fails :unknown_trigger
+    } else if model.run(at) is some(made) {
+      expect summary(rerate.run(employer.name, id.name)) == made
+    } else {
+      expect rerate.run(employer.name, id.name) fails :policy_systems_down(_)
+    }
+    :run_pending => check_run_pending(edit model)
+    :close_or_open_desk => {
+      model.is_desk_open = not model.is_desk_open
+      PolicySystems.is_open = model.is_desk_open
+    }
+  }
+}
+
+test "the package agrees with plain lists, and finishes once all is up" (steps: List<Step>) {
+  var model = Model {}
+  for step in steps {
+    take_step(edit model, step)
+    expect PolicySystems.received.map(summary) == model.sent
+  }
+
+  if not model.is_desk_open { take_step(edit model, :close_or_open_desk) }
+  check_run_pending(edit model)
+  expect PolicySystems.received.map(summary) == model.sent
+  expect model.sent.size == model.entries.size and rerate.run_pending() == []
+}
