@@ -58,11 +58,25 @@ with LedgerStore = TableStore {}, ClaimSystem = FallingClaims {}, PolicySystems 
 
 fn two_triggers() -> List<Trigger> { [closing("T-1"), closing("T-2", "2027-02-01")] }
 
+// The employers share ids, and three of the triggers compete for one ledger.
+fn five_triggers() -> List<Trigger> {
+  [
+    closing("T-1"),
+    closing("T-1", "2028-01-01", employer: "bolt"),
+    closing("T-2", "2027-02-01"),
+    closing("T-2", employer: "bolt"),
+    closing("T-3", "2026-06-30"),
+  ]
+}
+
+fn employer_of(revision: Revision) -> Text { revision.trigger.rating.employer }
+
 // Follows the rule that the README gives the policy systems, and returns what they'd apply.
 fn applied_revisions() -> List<Revision> {
   var applied = List<Revision>()
   for revision in PolicySystems.received {
-    if revision.number > (applied.last()?.number else 0) { applied.push(revision) }
+    last = applied.last_where(earlier => employer_of(earlier) == employer_of(revision))
+    if revision.number > (last?.number else 0) { applied.push(revision) }
   }
 
   applied
@@ -75,7 +89,9 @@ fn expect_one_revision_each(triggers: [Trigger]) {
 
   // All that was ignored was an exact repeat, and nothing stale came after something fresher.
   expect PolicySystems.received.all(revision => applied.has(revision))
-  expect applied.reversed().map(revision => revision.losses).is_sorted()
+  for _, own in applied.group_by(employer_of) {
+    expect own.reversed().map(revision => revision.losses).is_sorted()
+  }
 }
 
 test "workers that race for the same triggers all get the same revisions" {
@@ -112,4 +128,45 @@ test "whatever fails while staff record and run, a confirmed trigger isn't lost"
 
   expect rerate.run_pending().all(outcome => outcome is :revised(_))
   expect_one_revision_each(two_triggers())
+}
+
+test "a worker for each of several employers' triggers, and one for all, agree" {
+  for trigger in five_triggers() { rerate.record(trigger) }
+  (revisions, outcomes) = simulate(
+    only: [],
+    () => tasks.all(
+      () => tasks.map(five_triggers(), trigger => rerate.run(trigger.rating.employer, trigger.id)),
+      () => rerate.run_pending(),
+    ),
+  )
+
+  expect_one_revision_each(five_triggers())
+  expect revisions.map(revision => revision.trigger) == five_triggers()
+  expect revisions.all(revision => applied_revisions().has(revision))
+  expect outcomes.all(outcome => outcome is :revised(revision) and revisions.has(revision))
+}
+
+test "whatever fails for several employers, each trigger ends up with one revision" {
+  set_time_limit(120s)
+  simulate(() => sim.with_crashes(() => {
+    _ = tasks.map(five_triggers(), trigger => {
+      rerate.record(trigger) catch _ { return }
+      _ = rerate.run(trigger.rating.employer, trigger.id) catch _ { return }
+    })
+  }))
+
+  for trigger in five_triggers() { rerate.record(trigger) }
+  expect rerate.run_pending().all(outcome => outcome is :revised(_))
+  expect_one_revision_each(five_triggers())
+}
+
+test "of two triggers that race for one id, just one is recorded" {
+  rivals = [closing("T-1"), closing("T-1", "2027-02-01")]
+  recorded = simulate(only: [], () => tasks.map(rivals, trigger => {
+    rerate.record(trigger) catch :id_reused { return false }
+    true
+  }))
+
+  expect recorded[0] != recorded[1]
+  expect rerate.ledger_of("acme").pending() == [rivals[if recorded[0] { 0 } else { 1 }]]
 }
