@@ -1,6 +1,7 @@
 // Runs a large book of small employers, and then one very large employer, through the package.
 
-import rerate { Claim, ClaimId, Rating, Revision, Trigger, Valuation, Window }
+import json
+import rerate { Claim, ClaimId, Ledger, Rating, Revision, Trigger, Valuation, Window }
 import rerate { ClaimSystem, LedgerStore, MemoryStore, PolicySystems }
 import time { Date }
 
@@ -42,6 +43,9 @@ fn check_book(employers: Size, triggers_each: Size, claims_each: Size) {
     right = rerate.run_pending().count(outcome => outcome is :revised(made) and made.modifier == 1)
     if right != employers * triggers_each { panic("only {right} revisions were right") }
     if not rerate.run_pending().is_empty() { panic("a trigger is still pending") }
+
+    ledger = rerate.ledger_of("E-0")
+    if json.try_decode<Ledger>(json.encode(ledger)) != ledger { panic("its JSON didn't read back") }
   }
 
   Console.print("{employers} × {triggers_each} triggers took {Clock.monotonic() - started}")
