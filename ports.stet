@@ -38,6 +38,17 @@ fn load(employer: EmployerId, newer_than: Int = -1) -> Ledger {
 
   claim if succeeds { was_just_loaded(result) }
   claim before LedgerStore.load(asked) { asked == employer }
+  claim if fails problem {
+    match problem {
+      :store_down(_) =>
+        last LedgerStore.load(_) returned answer and answer is not (:found(_) | :missing)
+      :canceled => last LedgerStore.load(_) returned :canceled
+      :wrong_ledger => (last LedgerStore.load(_) returned :missing and newer_than >= 0)
+        or (last LedgerStore.load(_) returned :found(stored)
+          and (stored.employer != employer or stored.version() <= newer_than))
+      else => false
+    }
+  }
 
   ledger = match LedgerStore.load(employer) {
     :found(stored) => stored
@@ -59,25 +70,19 @@ spec fn was_just_loaded(ledger: Ledger) -> Bool {
       and identical(ledger, Ledger.new(ledger.employer)))
 }
 
-// A provider's latest answer accounts for this problem.
-spec fn is_providers_fault(problem: Problem, employer: EmployerId) -> Bool {
+// The store's latest answer to a load or a save accounts for this problem.
+spec fn is_stores_fault(problem: Problem, employer: EmployerId) -> Bool {
   match problem {
     :store_down(_) => (last LedgerStore.load(_) returned answer
         and answer is not (:found(_) | :missing))
       or (last LedgerStore.save(_, _) returned answer and answer is not (:saved | :conflict))
-    :claim_system_down(_) =>
-      last ClaimSystem.current_claims(_) returned answer and answer is not :found(_)
-    :policy_systems_down(_) =>
-      last PolicySystems.send(_) returned answer and answer is not :accepted
-    :canceled => last LedgerStore.load(_) returned :canceled
-      or last LedgerStore.save(_, _) returned :canceled
-      or last ClaimSystem.current_claims(_) returned :canceled
-      or last PolicySystems.send(_) returned :canceled
+    :canceled =>
+      last LedgerStore.load(_) returned :canceled or last LedgerStore.save(_, _) returned :canceled
     :wrong_ledger => (last LedgerStore.load(_) returned :found(stored)
         and (stored.employer != employer
           or (last LedgerStore.save(_, version) returned _ and stored.version() <= version)))
       or (last LedgerStore.load(_) returned :missing and LedgerStore.save called)
-    :id_reused | :unknown_trigger | :too_large => false
+    else => false
   }
 }
 
@@ -85,8 +90,19 @@ spec fn is_providers_fault(problem: Problem, employer: EmployerId) -> Bool {
 fn save(ledger: Ledger, earlier: Ledger) -> Bool {
   proved require ledger.follows(earlier)
 
-  claim if succeeds and result { LedgerStore.save returned :saved }
+  claim if succeeds and result {
+    last LedgerStore.save(saved, _) returned :saved and identical(saved, ledger)
+  }
+
   claim last LedgerStore.save(_, version) returned _ and version == earlier.version()
+  claim if fails problem {
+    match problem {
+      :store_down(_) =>
+        last LedgerStore.save(_, _) returned answer and answer is not (:saved | :conflict)
+      :canceled => last LedgerStore.save(_, _) returned :canceled
+      else => false
+    }
+  }
 
   match LedgerStore.save(ledger, earlier.version()) {
     :saved => true

@@ -83,15 +83,14 @@ pub fn record(trigger: Trigger) fails Problem uses LedgerStore {
         and stored.triggers.get(trigger.id) is some(earlier)
         and earlier != trigger
     } else {
-      is_providers_fault(problem, trigger.rating.employer)
+      is_stores_fault(problem, trigger.rating.employer)
     }
   }
 
   claim if succeeds {
-    (any LedgerStore.save(saved, _) returned :saved { saved.triggers.get(trigger.id) == trigger })
-      or any LedgerStore.load(_) returned :found(stored) {
-        stored.triggers.get(trigger.id) == trigger
-      }
+    (last LedgerStore.save(saved, _) returned :saved and saved.triggers.get(trigger.id) == trigger)
+      or (last LedgerStore.load(_) returned :found(stored)
+        and stored.triggers.get(trigger.id) == trigger)
   }
 
   var ledger = load(trigger.rating.employer)
@@ -156,7 +155,14 @@ pub fn run(employer: EmployerId, id: TriggerId) -> Revision fails Problem
         and stored.triggers.get(id) is some(trigger)
         and last ClaimSystem.current_claims(_) returned :found(claims)
         and revise(trigger, claims, 1) is none
-      else => is_providers_fault(problem, employer)
+      :claim_system_down(_) =>
+        last ClaimSystem.current_claims(_) returned answer and answer is not :found(_)
+      :policy_systems_down(_) =>
+        last PolicySystems.send(_) returned answer and answer is not :accepted
+      :canceled => is_stores_fault(problem, employer)
+        or last ClaimSystem.current_claims(_) returned :canceled
+        or last PolicySystems.send(_) returned :canceled
+      else => is_stores_fault(problem, employer)
     }
   }
 
