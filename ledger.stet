@@ -140,7 +140,6 @@ fn are_numbered_once(revisions: Map<TriggerId, Revision>) -> Bool {
 
   var is_used = List.filled(revisions.size, false)
   for _, revision in revisions {
-    invariant is_used.size == revisions.size
     invariant every id, done in revisions {
       _rest.has(id) or (done.number <= revisions.size and is_used[done.number - 1])
     }

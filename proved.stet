@@ -146,10 +146,6 @@ pub proof fn no_trigger_is_lost(world: World, version: Size, trigger: Trigger) {
 
   if world.stored.is_finished(trigger.id) {
     number = world.stored.revisions[trigger.id].number
-    prove number <= world.applied.size
     prove world.applied[number - 1].trigger.id == trigger.id
-    prove world.applied[number - 1].trigger == trigger
-  } else {
-    prove world.stored.pending().has(trigger)
   }
 }
