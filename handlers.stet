@@ -30,6 +30,7 @@ pub fn Handler.run(self) -> Revision fails Problem uses tasks { @rerate() }
 pub fn pending_handlers() -> List<Handler> fails Problem
     uses LedgerStore, ClaimSystem, PolicySystems {
   // Only the store's whole list will do, and not one that was cut short.
+  claim LedgerStore.pending called
   claim succeeds == (last LedgerStore.pending returned :found(_))
   claim if succeeds {
     last LedgerStore.pending returned :found(listed)
@@ -44,6 +45,7 @@ pub type Outcome = revised(Revision) | failed(Trigger, Problem)
 
 // Runs each pending handler once. One that fails stays pending, and doesn't stop the rest.
 pub fn run_pending() -> List<Outcome> fails Problem uses LedgerStore, ClaimSystem, PolicySystems {
+  claim LedgerStore.pending called
   claim succeeds == (last LedgerStore.pending returned :found(_))
   claim if succeeds {
     last LedgerStore.pending returned :found(listed)

@@ -204,6 +204,7 @@ fn next_step(ledger: Ledger, id: TriggerId) -> Ledger {
 // Returns all that's been recorded for an employer, including its revisions.
 pub fn ledger_of(employer: EmployerId) -> Ledger fails Problem uses LedgerStore {
   claim before LedgerStore.load(asked) { asked == employer }
+  claim LedgerStore.load called
   claim if succeeds { result.employer == employer and was_just_loaded(result) }
   claim succeeds
     == (last LedgerStore.load(_) returned :missing
