@@ -4,7 +4,7 @@
 1. **What is a revision's "own date"?** It's taken to be its trigger's date, and not the day that the handler happens to run. That's the one reading on which "the revision came within the window" and "its trigger date falls within the window" agree, and a slow retry then costs the employer nothing.
 2. **How long is the window?** SPEC.md doesn't say, so the caller gives its first and last day with each rating. Both days count as inside it.
 3. **What if a trigger is outside the window, and dated before the rating takes effect?** Applying it "from its own date" would reach into the term before. It applies from the rating's effective date, and isn't marked retroactive.
-4. **Which formula gives the modifier?** SPEC.md gives none. It's the plain credibility formula, `(Z × losses + (1 − Z) × expected) / expected`, rounded half up to two places. There's no split into primary and excess losses, and no cap.
+4. **Which formula gives the modifier?** SPEC.md gives none. It's the plain credibility formula, `(Z × losses + (1 − Z) × expected) / expected`, rounded half up to two places. There's no split into primary and excess losses, and no cap. A stored revision is checked against this formula as it's read, so if the formula changes once ledgers exist, the old one has to be kept for their revisions.
 5. **Should a retroactive revision leave out what happened after the window closed?** SPEC.md says to use the current valuations, so it doesn't. If a handler for a trigger inside the window runs late, later changes to the claims are applied back with it.
 
 ## Rules that must always hold
@@ -15,6 +15,8 @@
 5. Lower losses never give a higher modifier.
 6. A recorded trigger is never lost. It stays pending until the policy systems have accepted its revision.
 7. A revision made from older valuations never replaces one made from newer ones.
+8. Every revision's modifier follows from its losses and rating, and no two of an employer's revisions share a number. That includes those that are read back from the store.
+9. An outage or a partial answer is never taken for an empty ledger, or for the whole list of pending triggers.
 
 ## Other rules
 - Of two valuations of a claim on one day, the later in the list counts. A valuation counts whatever its date, even one after the trigger or in the future.

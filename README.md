@@ -74,19 +74,40 @@ Building a value that's out of range or blank panics. So pass outside input thro
 
 ## What you provide
 The three ports are in ports.stet. Each call has 30 seconds to answer.
-- **`LedgerStore`** keeps one `Ledger` for each employer, which you can write with `json.encode`. `save` has to compare the stored version and write in one atomic step, as `UPDATE … WHERE employer = $1 AND version = $2` does, and store `ledger.version()` as the new one. memory_store.stet is a short example.
-- **`ClaimSystem`** returns all the claims in a rating's experience period. Record a trigger only after its event shows there, since a trigger is rerated just once.
+- **`LedgerStore`** keeps one `Ledger` for each employer, which you can write with `json.encode`. `save` has to compare the stored version and write in one atomic step, as `UPDATE … WHERE employer = $1 AND version = $2` does, and store `ledger.version()` as the new one. `load` may answer `:missing` only if there's no such ledger, and `pending` has to list every employer's. memory_store.stet is a short example.
+- **`ClaimSystem`** returns all the claims in a rating's experience period, as they are now and not from a copy that lags. Record a trigger only after its event shows there, since a trigger is rerated just once.
 - **`PolicySystems`** receives the revisions, which are numbered from 1 for each employer. If an answer is lost, the very same revision is sent again, and a repeat may arrive late. So **accept and ignore a revision whose number isn't above the last that you applied for that employer.**
 
 ## What's proved
+These hold for every input, as long as memory lasts and nothing is canceled.
+
+**The amounts and dates**
 - The losses are the sum of each claim's latest incurred amount minus its recoveries, and never less than zero for a claim. They're refused only if they don't fit in 64 bits.
-- The modifier follows the formula, and lower losses never raise it. A new revision has the losses and modifier of claims that the run fetched for its rating.
+- A revision's modifier follows from its losses and rating by the formula. It's never negative, and lower losses never raise it.
 - A revision is retroactive exactly when its trigger's date is within the window. It then applies from the effective date, and otherwise from the trigger's date, but never before the effective date.
-- A ledger holds at most one revision for a trigger. A run sends only a revision that it has loaded from the store, and what it saves keeps every trigger and revision of the ledger that it last loaded.
-- A run saves a revision as sent only after the policy systems have accepted it, and `record` succeeds only if the store confirmed that it has the trigger.
+- A ledger holds at most one revision for a trigger, and no two of its revisions share a number.
+- `Window.of` and `Credibility.of_units` accept just the valid values, and never panic.
+
+**One call, whatever your providers answer**
+- Only `record` and `run` save, and only `run` sends. Each save asks to replace the version that was just loaded, and makes one change to it. It adds the trigger, or adds a revision from claims that were fetched since that load, or marks as sent a revision that the policy systems accepted.
+- `run` sends only the unsent revision of the ledger that it just loaded, and returns only one that's stored as sent. `record` succeeds only if the store confirmed that it has the trigger.
+- An outage never passes for an empty ledger. `ledger_of` returns what the store answered, and a trigger is only called unknown if the store said that it isn't there.
+- `record` and `run` fail only for the reason that their `Problem` gives.
+- `pending_handlers` returns a handler for each trigger that the store lists, and a handler's saved function runs that trigger. `run_pending` runs as many handlers as there are triggers, returns an outcome for each, and names the right trigger in each failure. Both fail just when the store doesn't give its whole list.
+- `Ledger.pending` lists just the unfinished triggers. `MemoryStore` loads what it saved, saves just when the version matches, and lists every unfinished trigger.
+
+**Many calls.** proved.stet has a model of one employer's store, claim system and policy systems. Any number of workers make the saves and sends above, in any order, and any of those may be late, lost or repeated. In that model:
+- A trigger has at most one revision, which is applied at most once.
+- Of two revisions that are applied, the later was made from claims that were fetched later.
+- A trigger that was saved stays pending until its revision has been applied.
+
+The model assumes that your providers do what's asked of them above. Its steps restate the claims of `record` and `run`, and no proof checks that they match, so change the two together.
 
 ## What's only tested
-- The proofs are about one call. That each trigger ends up with exactly one revision across retries, crashes and racing workers, and that a stale revision never follows a fresher one, is tested by simulation. Both depend on your store's version check and on the policy systems ignoring repeats.
-- That `run_pending` and `pending_handlers` reach every pending trigger, `MemoryStore`, and writing a ledger as JSON.
+- Those three rules on the real code, and that each trigger does get its revision once the systems are back. Simulations try races, lost replies and crashes with up to two employers and five triggers. Generated steps for three employers are compared with a plain model.
+- That `Handler.run` calls the handler's saved function and returns its answer, since a proof can't follow that call. So that a `:revised` outcome of `run_pending` is for the right trigger is only tested.
+- Cancels, `Credibility.read`, and that a ledger reads back from its JSON unchanged.
 
-A ledger that's read from JSON is checked against the rules on dates and on one revision for each trigger.
+## What's checked at run time
+- A ledger that's read from JSON is refused if it breaks a rule on dates, modifiers, revision numbers or one revision for each trigger. The order of its keys doesn't matter. A ledger doesn't keep the claims, so wrong losses with a modifier to match aren't noticed.
+- A call fails with `wrong_ledger` if the store returns another employer's ledger, or one that's no newer after a save.
