@@ -57,7 +57,7 @@ It prints `0.80 from 2026-07-01`. demo/main.stet adds a retry and a trigger that
 | `run(employer, id)` | Runs one trigger, as from a job queue of your own, and returns its revision. |
 | `ledger_of(employer)` | Returns the employer's triggers and revisions. |
 
-Each fails with a `Problem`, and is safe to repeat, even from several workers at once.
+Each fails with a `Problem`, and is safe to repeat, even from several workers at once. If your task is canceled or reaches its own deadline, the problem is `canceled`, and the work may or may not have been saved.
 
 The modifier is `(Z × losses + (1 − Z) × expected) / expected`, rounded half up to two places, where Z is the rating's credibility. Both ends of the window count as inside it. No revision applies before its rating's effective date.
 
@@ -106,7 +106,8 @@ The model assumes that your providers do what's asked of them above. Its steps r
 ## What's only tested
 - Those three rules on the real code, and that each trigger does get its revision once the systems are back. Simulations try races, lost replies and crashes with up to two employers and five triggers. Generated steps for three employers are compared with a plain model.
 - That `Handler.run` calls the handler's saved function and returns its answer, since a proof can't follow that call. So that a `:revised` outcome of `run_pending` is for the right trigger is only tested.
-- Cancels, `Credibility.read`, and that a ledger reads back from its JSON unchanged.
+- That a cancel or your own deadline is reported as `canceled`, and a slow system as down. A test stops the work during each call in turn.
+- `Credibility.read`, and that a ledger reads back from its JSON unchanged.
 
 ## What's checked at run time
 - A ledger that's read from JSON is refused if it breaks a rule on dates, modifiers, revision numbers or one revision for each trigger. The order of its keys doesn't matter. A ledger doesn't keep the claims, so wrong losses with a modifier to match aren't noticed.

@@ -28,7 +28,7 @@ pub fn Handler.run(self) -> Revision fails Problem uses tasks { @rerate() }
 // Returns a handler for each trigger whose revision hasn't been accepted yet. Call this and the
 // handlers inside one `runs.keeping`, with the providers around that.
 pub fn pending_handlers() -> List<Handler> fails Problem
-    uses LedgerStore, ClaimSystem, PolicySystems {
+    uses LedgerStore, ClaimSystem, PolicySystems, tasks {
   // Only the store's whole list will do, and not one that was cut short.
   claim LedgerStore.pending called
   claim succeeds == (last LedgerStore.pending returned :found(_))
@@ -44,7 +44,8 @@ pub fn pending_handlers() -> List<Handler> fails Problem
 pub type Outcome = revised(Revision) | failed(Trigger, Problem)
 
 // Runs each pending handler once. One that fails stays pending, and doesn't stop the rest.
-pub fn run_pending() -> List<Outcome> fails Problem uses LedgerStore, ClaimSystem, PolicySystems {
+pub fn run_pending() -> List<Outcome> fails Problem
+    uses LedgerStore, ClaimSystem, PolicySystems, tasks {
   claim LedgerStore.pending called
   claim succeeds == (last LedgerStore.pending returned :found(_))
   claim if succeeds {

@@ -29,6 +29,14 @@ pub port PolicySystems {
 
 const no_answer = "it didn't answer"
 
+// A call that's interrupted by a cancel, or by the caller's own deadline, ends in the same way as
+// one that the other system took too long over. Only that one is an outage.
+fn unless_canceled(outage: Problem) -> Problem {
+  claim result == outage or result is :canceled
+
+  if tasks.is_canceled() { :canceled } else { outage }
+}
+
 // Returns the employer's ledger, or an empty one. A caller that comes back after a save passes the
 // version that it had, so that a store which never moves on can't keep it in a loop.
 fn load(employer: EmployerId, newer_than: Int = -1) -> Ledger {
@@ -42,7 +50,7 @@ fn load(employer: EmployerId, newer_than: Int = -1) -> Ledger {
     match problem {
       :store_down(_) =>
         last LedgerStore.load(_) returned answer and answer is not (:found(_) | :missing)
-      :canceled => last LedgerStore.load(_) returned :canceled
+      :canceled => last LedgerStore.load(_) returned :canceled or unless_canceled returned :canceled
       :wrong_ledger => (last LedgerStore.load(_) returned :missing and newer_than >= 0)
         or (last LedgerStore.load(_) returned :found(stored)
           and (stored.employer != employer or stored.version() <= newer_than))
@@ -55,7 +63,7 @@ fn load(employer: EmployerId, newer_than: Int = -1) -> Ledger {
     :missing => Ledger.new(employer)
     :down(reason) => fail Problem.store_down(reason)
     :canceled => fail Problem.canceled
-    :timed_out | :malformed | :cut_short(_) => fail Problem.store_down(no_answer)
+    :timed_out | :malformed | :cut_short(_) => fail unless_canceled(:store_down(no_answer))
   }
 
   if ledger.employer != employer or ledger.version() <= newer_than { fail Problem.wrong_ledger }
@@ -76,8 +84,9 @@ spec fn is_stores_fault(problem: Problem, employer: EmployerId) -> Bool {
     :store_down(_) => (last LedgerStore.load(_) returned answer
         and answer is not (:found(_) | :missing))
       or (last LedgerStore.save(_, _) returned answer and answer is not (:saved | :conflict))
-    :canceled =>
-      last LedgerStore.load(_) returned :canceled or last LedgerStore.save(_, _) returned :canceled
+    :canceled => last LedgerStore.load(_) returned :canceled
+      or last LedgerStore.save(_, _) returned :canceled
+      or unless_canceled returned :canceled
     :wrong_ledger => (last LedgerStore.load(_) returned :found(stored)
         and (stored.employer != employer
           or (last LedgerStore.save(_, version) returned _ and stored.version() <= version)))
@@ -99,7 +108,8 @@ fn save(ledger: Ledger, earlier: Ledger) -> Bool {
     match problem {
       :store_down(_) =>
         last LedgerStore.save(_, _) returned answer and answer is not (:saved | :conflict)
-      :canceled => last LedgerStore.save(_, _) returned :canceled
+      :canceled =>
+        last LedgerStore.save(_, _) returned :canceled or unless_canceled returned :canceled
       else => false
     }
   }
@@ -109,7 +119,7 @@ fn save(ledger: Ledger, earlier: Ledger) -> Bool {
     :conflict => false
     :down(reason) => fail Problem.store_down(reason)
     :canceled => fail Problem.canceled
-    :timed_out | :malformed | :cut_short(_) => fail Problem.store_down(no_answer)
+    :timed_out | :malformed | :cut_short(_) => fail unless_canceled(:store_down(no_answer))
   }
 }
 
@@ -122,7 +132,7 @@ fn load_pending() -> List<Trigger> {
     :found(triggers) => triggers
     :down(reason) => fail Problem.store_down(reason)
     :canceled => fail Problem.canceled
-    :timed_out | :malformed | :cut_short(_) => fail Problem.store_down(no_answer)
+    :timed_out | :malformed | :cut_short(_) => fail unless_canceled(:store_down(no_answer))
   }
 }
 
@@ -131,7 +141,7 @@ fn fetch_claims(rating: Rating) -> Map<ClaimId, Claim> {
     :found(claims) => claims
     :down(reason) => fail Problem.claim_system_down(reason)
     :canceled => fail Problem.canceled
-    :timed_out | :malformed | :cut_short(_) => fail Problem.claim_system_down(no_answer)
+    :timed_out | :malformed | :cut_short(_) => fail unless_canceled(:claim_system_down(no_answer))
   }
 }
 
@@ -140,6 +150,6 @@ fn send(revision: Revision) {
     :accepted => {}
     :down(reason) => fail Problem.policy_systems_down(reason)
     :canceled => fail Problem.canceled
-    :timed_out | :malformed | :cut_short(_) => fail Problem.policy_systems_down(no_answer)
+    :timed_out | :malformed | :cut_short(_) => fail unless_canceled(:policy_systems_down(no_answer))
   }
 }

@@ -7,6 +7,7 @@ must only panic explicitly
 part handlers, memory_store, ports
 
 import runs
+import tasks
 import ./ledger as ledgers { add_revision, add_trigger, mark_sent }
 import ./losses
 import ./modifier
@@ -63,7 +64,7 @@ claim never uses PolicySystems.send except [run]
 
 // Saves a trigger, so that its handler can run later. Recording the same one again does nothing, so
 // a call that failed can be repeated.
-pub fn record(trigger: Trigger) fails Problem uses LedgerStore {
+pub fn record(trigger: Trigger) fails Problem uses LedgerStore, tasks {
   // A save adds just this trigger to what was just loaded, and asks to replace just that version.
   claim before LedgerStore.load(asked) { asked == trigger.rating.employer }
   claim before LedgerStore.save(changed, expected_version) {
@@ -109,7 +110,7 @@ pub fn record(trigger: Trigger) fails Problem uses LedgerStore {
 // Rerates for one recorded trigger, and returns its revision once the policy systems have accepted
 // it. This is safe to repeat after any failure or crash, and to call from several workers at once.
 pub fn run(employer: EmployerId, id: TriggerId) -> Revision fails Problem
-    uses LedgerStore, ClaimSystem, PolicySystems {
+    uses LedgerStore, ClaimSystem, PolicySystems, tasks {
   // Only a revision that's already in the store is sent, so a retry can't send a different one.
   claim before PolicySystems.send(revision) {
     last LedgerStore.load(_) returned :found(stored) and stored.unsent_revision() == revision
@@ -202,7 +203,7 @@ fn next_step(ledger: Ledger, id: TriggerId) -> Ledger {
 }
 
 // Returns all that's been recorded for an employer, including its revisions.
-pub fn ledger_of(employer: EmployerId) -> Ledger fails Problem uses LedgerStore {
+pub fn ledger_of(employer: EmployerId) -> Ledger fails Problem uses LedgerStore, tasks {
   claim before LedgerStore.load(asked) { asked == employer }
   claim LedgerStore.load called
   claim if succeeds { result.employer == employer and was_just_loaded(result) }
