@@ -45,6 +45,7 @@ fn load(employer: EmployerId, newer_than: Int = -1) -> Ledger {
   }
 
   claim if succeeds { was_just_loaded(result) }
+  claim LedgerStore.load called
   claim before LedgerStore.load(asked) { asked == employer }
   claim if fails problem {
     match problem {
@@ -88,11 +89,19 @@ spec fn is_stores_fault(problem: Problem, employer: EmployerId) -> Bool {
       or last LedgerStore.save(_, _) returned :canceled
       or unless_canceled returned :canceled
     :wrong_ledger => (last LedgerStore.load(_) returned :found(stored)
-        and (stored.employer != employer
-          or (last LedgerStore.save(_, version) returned _ and stored.version() <= version)))
-      or (last LedgerStore.load(_) returned :missing and LedgerStore.save called)
+        and stored.employer != employer)
+      or has_not_moved_on()
     else => false
   }
+}
+
+// The store was asked again after the latest save, and had nothing newer than what that save was to
+// replace. The load before the save doesn't count, or losing any race could pass for this.
+spec fn has_not_moved_on() -> Bool {
+  (after LedgerStore.save(_, _) returned _ { LedgerStore.load called })
+    and last LedgerStore.save(_, version) returned (:saved | :conflict)
+    and (last LedgerStore.load(_) returned :missing
+      or (last LedgerStore.load(_) returned :found(stored) and stored.version() <= version))
 }
 
 // Returns false if another worker changed the ledger first.
@@ -104,6 +113,7 @@ fn save(ledger: Ledger, earlier: Ledger) -> Bool {
   }
 
   claim last LedgerStore.save(_, version) returned _ and version == earlier.version()
+  claim succeeds == (last LedgerStore.save(_, _) returned (:saved | :conflict))
   claim if fails problem {
     match problem {
       :store_down(_) =>

@@ -170,7 +170,8 @@ pub fn run(employer: EmployerId, id: TriggerId) -> Revision fails Problem
   var seen_version = -1
   loop {
     invariant seen_version == -1
-      or (last LedgerStore.save(_, version) returned _ and version == seen_version)
+      or (last LedgerStore.save(_, version) returned (:saved | :conflict)
+        and version == seen_version)
 
     ledger = load(employer, newer_than: seen_version)
     if not ledger.triggers.has(id) { fail Problem.unknown_trigger }

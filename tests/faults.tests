@@ -160,6 +160,15 @@ test "whatever fails for several employers, each trigger ends up with one revisi
   expect_one_revision_each(five_triggers())
 }
 
+test "a worker that loses many races in a row still finishes" {
+  triggers = List.filled_by(30, n => closing("T-{n}"))
+  _ = tasks.map(triggers, trigger => rerate.record(trigger))
+  _ = tasks.map(triggers, trigger => rerate.run("acme", trigger.id))
+
+  expect LedgerStore.save.calls.count(call => call.result is :conflict) > 100
+  expect_one_revision_each(triggers)
+}
+
 test "of two triggers that race for one id, just one is recorded" {
   rivals = [closing("T-1"), closing("T-1", "2027-02-01")]
   recorded = simulate(only: [], () => tasks.map(rivals, trigger => {
