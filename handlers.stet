@@ -12,8 +12,10 @@ fn Handler.new(trigger: Trigger) -> Handler {
     rerate: () => {
       // A proof can't follow a call of a later function, so what it does is claimed here.
       claim run(trigger.rating.employer, trigger.id) called
+      claim if fails problem { run(trigger.rating.employer, trigger.id) failed problem }
       claim if succeeds {
-        result.trigger.rating.employer == trigger.rating.employer
+        run(trigger.rating.employer, trigger.id) returned result
+          and result.trigger.rating.employer == trigger.rating.employer
           and result.trigger.id == trigger.id
       }
 

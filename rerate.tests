@@ -186,6 +186,19 @@ test "each handler runs its own trigger, whatever its date or employer" {
   expect outcomes == PolicySystems.received.map(Outcome.revised)
 }
 
+// No proof can follow a handler's call of its saved function, so this tries it on any trigger.
+test "a handler answers as run does" (trigger: Trigger, claims: Map<ClaimId, Claim>) {
+  ClaimSystem.claims = claims
+  record(trigger)
+  if revise(trigger, claims, 1) is some(revision) {
+    expect run_pending() == [:revised(revision)] and PolicySystems.received == [revision]
+    expect run(trigger.rating.employer, trigger.id) == revision
+  } else {
+    expect run_pending() == [:failed(trigger, :too_large)] and PolicySystems.received == []
+    expect run(trigger.rating.employer, trigger.id) fails :too_large
+  }
+}
+
 test "a store that can't be read isn't mistaken for an empty ledger" {
   record(closing("T-1"))
   match each(0..5) {
