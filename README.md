@@ -86,7 +86,8 @@ These hold for every input, as long as memory lasts and nothing is canceled.
 - A revision's modifier follows from its losses and rating by the formula. It's never negative, and lower losses never raise it.
 - A revision is retroactive exactly when its trigger's date is within the window. It then applies from the effective date, and otherwise from the trigger's date, but never before the effective date.
 - A ledger holds at most one revision for a trigger, and no two of its revisions share a number.
-- `Window.of` and `Credibility.of_units` accept just the valid values, and never panic.
+- `Window.of` and `Credibility.of_units` accept just the valid values. They and `Credibility.read` never panic.
+- A ledger reads back from its JSON unchanged.
 
 **One call, whatever your providers answer**
 - Only `record` and `run` save, and only `run` sends. Each save asks to replace the version that was just loaded, and makes one change to it. It adds the trigger, or adds a revision from claims that were fetched since that load, or marks as sent a revision that the policy systems accepted.
@@ -107,7 +108,7 @@ The model assumes that your providers do what's asked of them above. Its steps r
 - Those three rules on the real code, and that each trigger does get its revision once the systems are back. Simulations try races, lost replies and crashes with up to two employers and five triggers. Generated steps for three employers are compared with a plain model.
 - That `Handler.run` calls the handler's saved function and returns its answer, since a proof can't follow that call. So that a `:revised` outcome of `run_pending` is for the right trigger is only tested.
 - That a cancel or your own deadline is reported as `canceled`, and a slow system as down. A test stops the work during each call in turn.
-- `Credibility.read`, and that a ledger reads back from its JSON unchanged.
+- Which texts `Credibility.read` accepts, and that a ledger's JSON keeps its present field names.
 
 ## What's checked at run time
 - A ledger that's read from JSON is refused if it breaks a rule on dates, modifiers, revision numbers or one revision for each trigger. The order of its keys doesn't matter. A ledger doesn't keep the claims, so wrong losses with a modifier to match aren't noticed.

@@ -24,6 +24,29 @@ test "a ledger reads back from its JSON" {
   expect json.decode<Ledger>(json.encode(busy_ledger())) == busy_ledger()
 }
 
+// Stores hold ledgers in this form, so it's written out, with its keys and numbers as a database
+// might return them. A renamed `unsent` would read as none, and its revision would never be sent.
+test "a ledger that was stored earlier still reads" {
+  trigger = `{"id": "T-1", "date": "2026-09-15", "event": {"claim_closed": "C-1"}, "rating": `
+    + `{"window": {"last_day": "2026-12-31", "first_day": "2026-07-01"}, "employer": "acme", `
+    + `"credibility": 0.5, "effective_date": "2026-07-01", "expected_losses": 1000000}}`
+  revision = `{"losses": 600000, "number": 1, "modifier": 0.8, "applies_from": "2026-07-01", `
+    + `"is_retroactive": true, "trigger": `
+    + trigger
+    + `}`
+  stored = `{"unsent": "T-1", "employer": "acme", "triggers": {"T-1": `
+    + trigger
+    + `}, `
+    + `"revisions": {"T-1": `
+    + revision
+    + `}}`
+
+  var ledger = Ledger.new("acme")
+  add_trigger(edit ledger, closing("T-1"))
+  _ = add_revision(edit ledger, "T-1", one_claim(6_000_00))
+  expect json.decode<Ledger>(stored) == ledger and ledger.version() == 2
+}
+
 test "JSON that breaks a ledger's rules is refused" {
   (right, wrong) = each(
     (`"is_retroactive":true`, `"is_retroactive":false`),

@@ -25,6 +25,8 @@ type FourPlaces = Decimal(4)
 
 // Reads text such as "0.4". Returns none if it isn't a number from 0 to 1, or needs rounding.
 pub fn Credibility.read(text: Str) -> Credibility? {
+  claim never panics
+
   Credibility.of_units((try FourPlaces.read(text)).units)
 }
 

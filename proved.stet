@@ -5,6 +5,7 @@
 // they make that call. The methods may come in any order, any number of times, so this covers any
 // number of workers, and any call that's late, lost, repeated or followed by a crash.
 
+import json
 import ./ledger { Ledger }
 import ./losses { Claim, ClaimId }
 import ./revision { EmployerId, Revision, Trigger, TriggerId }
@@ -148,4 +149,9 @@ pub proof fn no_trigger_is_lost(world: World, version: Size, trigger: Trigger) {
     number = world.stored.revisions[trigger.id].number
     prove world.applied[number - 1].trigger.id == trigger.id
   }
+}
+
+// What a store writes with `json.encode` is never refused or changed when it's read back.
+pub proof fn a_ledger_reads_back(ledger: Ledger) {
+  claim json.try_decode<Ledger>(json.encode(ledger)) == ledger
 }
