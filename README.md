@@ -2,7 +2,7 @@
 A Stet package that revises an employer's experience modifier when a workers' compensation claim closes or a recovery arrives. Staff record a trigger for the event. Later, its handler fetches the current claims, recomputes the modifier and sends the revision to the policy systems. The revision goes back to the rating's effective date if the trigger's date is within the rating's window, and otherwise applies from that date forward.
 
 ## Using it
-Add the package with `stet add PATH_TO_THIS_FOLDER insurer/rerate`. This is a whole program:
+Add the package with `stet add PATH_TO_THIS_FOLDER insurer/rerate`. Then put `may use tasks`, indented, below its line in package.stet, so that it can tell when your task has been canceled. This is a whole program:
 
 ```stet
 import insurer/rerate { Claim, Rating, Revision, Trigger, Valuation, Window }
