@@ -5,7 +5,11 @@
 2. **How long is the window?** SPEC.md doesn't say, so the caller gives its first and last day with each rating. Both days count as inside it.
 3. **What if a trigger is outside the window, and dated before the rating takes effect?** Applying it "from its own date" would reach into the term before. It applies from the rating's effective date, and isn't marked retroactive.
 4. **Which formula gives the modifier?** SPEC.md gives none. It's the plain credibility formula, `(Z × losses + (1 − Z) × expected) / expected`, rounded half up to two places. There's no split into primary and excess losses, and no cap. A stored revision is checked against this formula as it's read, so if the formula changes once ledgers exist, the old one has to be kept for their revisions.
-5. **Should a retroactive revision leave out what happened after the window closed?** SPEC.md says to use the current valuations, so it doesn't. If a handler for a trigger inside the window runs late, later changes to the claims are applied back with it.
+5. **Should a retroactive revision leave out what happened after the window closed?** SPEC.md says to use the current valuations, so it doesn't. If a handler for a trigger inside the window runs late, later changes to the claims are applied back with it. The alternative is to count only what was known by the window's last day, which needs a date on each recovery.
+6. **Should a valuation that's dated in the future count?** It does, as the claim's latest. So one with 2062 typed for 2026 outranks every later correction, until the claim system removes it. The alternative is to refuse to rerate while there's one.
+7. **Should a rerate go ahead if its trigger's claim isn't among those fetched?** It does, since the claim may have been struck from the experience. So an empty answer from the claim system gives the lowest modifier, and that trigger isn't rerated again. The alternative is to leave it pending.
+8. **What if the policy systems refuse a revision for good?** It's sent again each time, and holds up all of that employer's later revisions. The alternative is to let staff withdraw it.
+9. **What if a trigger is dated after its rating's term has ended?** A rating has no last day, so the revision is sent, and applies from a day outside the term. The alternative is to give ratings a last day, and refuse such a trigger.
 
 ## Rules that must always hold
 1. An employer's losses are the sum, in cents, of each claim's latest incurred amount minus its recoveries. A claim never counts for less than zero, so a large recovery on one can't cancel another.

@@ -69,14 +69,17 @@ Building a value that's out of range or blank panics. So pass outside input thro
 | An amount | `Cents.of(n)` | 0 or more |
 | Expected losses | `ExpectedLosses.of(n)` | 1 or more |
 | A credibility | `Credibility.read("0.4")` or `Credibility.of_units(4000)` | 0 to 1, with up to four places |
+| A date | `Date.parse("2026-07-01")` or `Date.of(year, month, day)` | A day that exists, in the years 0 to 9999 |
 | A window | `Window.of(first_day, last_day)` | A last day that isn't before the first |
 | An id | `EmployerId.of(text)` or `TriggerId.of(text)` | Any text that isn't empty |
 
 ## What you provide
 The three ports are in ports.stet. Each call has 30 seconds to answer.
 - **`LedgerStore`** keeps one `Ledger` for each employer, which you can write with `json.encode`. `save` has to compare the stored version and write in one atomic step, as `UPDATE … WHERE employer = $1 AND version = $2` does, and store `ledger.version()` as the new one. `load` may answer `:missing` only if there's no such ledger, and `pending` has to list every employer's. memory_store.stet is a short example.
+  - Never put an older ledger back, as from a backup, without its later revisions. Their numbers would be used again, and the policy systems would ignore the new ones.
+  - Each call reads and writes the employer's whole ledger, so it slows as that grows. With JSON in memory, recording and running 1,000 triggers for one employer took 3 s, and 4,000 took 48 s.
 - **`ClaimSystem`** returns all the claims in a rating's experience period, as they are now and not from a copy that lags. Record a trigger only after its event shows there, since a trigger is rerated just once.
-- **`PolicySystems`** receives the revisions, which are numbered from 1 for each employer. If an answer is lost, the very same revision is sent again, and a repeat may arrive late. So **accept and ignore a revision whose number isn't above the last that you applied for that employer.**
+- **`PolicySystems`** receives the revisions, which are numbered from 1 for each employer. If an answer is lost, the very same revision is sent again, and a repeat may arrive late. So **accept and ignore a revision whose number isn't above the last that you applied for that employer.** A revision is only for its trigger's rating. From its `applies_from` on, it replaces that rating's earlier revisions, even one that starts on a later day.
 
 ## What's proved
 These hold for every input, as long as memory lasts and nothing is canceled.
@@ -93,8 +96,8 @@ These hold for every input, as long as memory lasts and nothing is canceled.
 - Only `record` and `run` save, and only `run` sends. Each save asks to replace the version that was just loaded, and makes one change to it. It adds the trigger, or adds a revision from claims that were fetched since that load, or marks as sent a revision that the policy systems accepted.
 - `run` sends only the unsent revision of the ledger that it just loaded, and returns only one that's stored as sent. `record` succeeds only if the store confirmed that it has the trigger.
 - An outage never passes for an empty ledger. `ledger_of` returns what the store answered, and a trigger is only called unknown if the store said that it isn't there.
-- `record` and `run` fail only for the reason that their `Problem` gives.
-- `pending_handlers` returns a handler for each trigger that the store lists, and a handler's saved function runs that trigger. `run_pending` runs as many handlers as there are triggers, returns an outcome for each, and names the right trigger in each failure. Both fail just when the store doesn't give its whole list.
+- `record` and `run` fail only for the reason that their `Problem` gives, and never just because another worker saved first.
+- `pending_handlers` returns a handler for each trigger that the store lists, and a handler's saved function runs that trigger and gives `run`'s answer. `run_pending` runs as many handlers as there are triggers, returns an outcome for each, and names the right trigger in each failure. Both fail just when the store doesn't give its whole list.
 - `Ledger.pending` lists just the unfinished triggers. `MemoryStore` loads what it saved, saves just when the version matches, and lists every unfinished trigger.
 
 **Many calls.** proved.stet has a model of one employer's store, claim system and policy systems. Any number of workers make the saves and sends above, in any order, and any of those may be late, lost or repeated. In that model:
@@ -111,5 +114,5 @@ The model assumes that your providers do what's asked of them above. Its steps r
 - Which texts `Credibility.read` accepts, and that a ledger's JSON keeps its present field names.
 
 ## What's checked at run time
-- A ledger that's read from JSON is refused if it breaks a rule on dates, modifiers, revision numbers or one revision for each trigger. The order of its keys doesn't matter. A ledger doesn't keep the claims, so wrong losses with a modifier to match aren't noticed.
+- A ledger that's read from JSON is refused if it breaks a rule on dates, modifiers, revision numbers or one revision for each trigger. The order of its keys doesn't matter. A ledger doesn't keep the claims, so wrong losses with a modifier to match aren't noticed. Nor is a lost `unsent` key, which makes an unsent revision look sent. Your store can catch that by comparing `ledger.version()` with the version that it stored.
 - A call fails with `wrong_ledger` if the store returns another employer's ledger, or one that's no newer after a save.
