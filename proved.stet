@@ -143,8 +143,6 @@ pub proof fn no_trigger_is_lost(world: World, version: Size, trigger: Trigger) {
   claim world.stored.pending().has(trigger)
     or any revision in world.applied { revision.trigger == trigger }
 
-  prove world.stored.triggers.get(trigger.id) == trigger
-
   if world.stored.is_finished(trigger.id) {
     number = world.stored.revisions[trigger.id].number
     prove world.applied[number - 1].trigger.id == trigger.id
