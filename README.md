@@ -59,7 +59,9 @@ It prints `0.80 from 2026-07-01`. demo/main.stet adds a retry and a trigger that
 
 Each fails with a `Problem`, and is safe to repeat, even from several workers at once. If your task is canceled or reaches its own deadline, the problem is `canceled`, and the work may or may not have been saved.
 
-The modifier is `(Z × losses + (1 − Z) × expected) / expected`, rounded half up to two places, where Z is the rating's credibility. Both ends of the window count as inside it. No revision applies before its rating's effective date.
+The modifier is `(Z × losses + (1 − Z) × expected) / expected`, rounded half up to two places, where Z is the rating's credibility. There's no split into primary and excess losses, and no cap. You give the window's first and last day with each rating, and both count as inside it. No revision applies before its rating's effective date.
+
+A rerate uses the current valuations, however late it runs. So a retroactive revision also takes back what changed after the window closed.
 
 ### Outside input
 Building a value that's out of range or blank panics. So pass outside input through these, which return none instead.
@@ -79,7 +81,10 @@ The three ports are in ports.stet. Each call has 30 seconds to answer.
   - Never put an older ledger back, as from a backup, without its later revisions. Their numbers would be used again, and the policy systems would ignore the new ones.
   - Each call reads and writes the employer's whole ledger, so it slows as that grows. With JSON in memory, recording and running 1,000 triggers for one employer took 3 s, and 4,000 took 48 s.
 - **`ClaimSystem`** returns all the claims in a rating's experience period, as they are now and not from a copy that lags. Record a trigger only after its event shows there, since a trigger is rerated just once.
+  - A valuation counts whatever its date, so one with 2062 typed for 2026 outranks every later one. Correct the date in the claim system, and then record a new trigger.
 - **`PolicySystems`** receives the revisions, which are numbered from 1 for each employer. If an answer is lost, the very same revision is sent again, and a repeat may arrive late. So **accept and ignore a revision whose number isn't above the last that you applied for that employer.** A revision is only for its trigger's rating. From its `applies_from` on, it replaces that rating's earlier revisions, even one that starts on a later day.
+  - An employer's revisions go out in order, and none is skipped, so one that you refuse holds up the rest. If you can never apply one, still accept it, and set it aside for staff.
+  - A trigger that's dated after its rating's term still gets its revision. If that applies from a day after the term, accept it and change nothing.
 
 ## What's proved
 These hold for every input, as long as memory lasts and nothing is canceled.
@@ -105,7 +110,7 @@ These hold for every input, as long as memory lasts and nothing is canceled.
 - Of two revisions that are applied, the later was made from claims that were fetched later.
 - A trigger that was saved stays pending until its revision has been applied.
 
-The model assumes that your providers do what's asked of them above. Its steps restate the claims of `record` and `run`, and no proof checks that they match, so change the two together.
+The model assumes that your providers do what's asked of them above. It counts a revision as applied even if you set it aside, or it starts after the term. Its steps restate the claims of `record` and `run`, and no proof checks that they match, so change the two together.
 
 ## What's only tested
 - Those three rules on the real code, and that each trigger does get its revision once the systems are back. Simulations try races, lost replies and crashes with up to two employers and five triggers. Generated steps for three employers are compared with a plain model.
