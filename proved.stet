@@ -135,6 +135,19 @@ pub proof fn older_valuations_never_replace_newer(world: World, earlier: Size, l
     and world.applied[later].is_based_on(world.fetches[second].claims)
 }
 
+// No employer is charged by an answer that left out the very claim that it was being rerated for.
+pub proof fn no_revision_overlooks_its_claim(world: World, at: Size, id: ClaimId) {
+  require at < world.applied.size
+
+  spec trigger = world.applied[at].trigger
+
+  claim if trigger.event == :claim_closed(id) or trigger.event == :recovery_received(id) {
+    world.sources.get(trigger.id) is some(source)
+      and source < world.fetches.size
+      and world.fetches[source].claims.has(id)
+  }
+}
+
 // A trigger that was ever saved is still pending, unless the policy systems have applied its
 // revision. It isn't enough that they accepted it, since they also accept what they ignore.
 pub proof fn no_trigger_is_lost(world: World, version: Size, trigger: Trigger) {

@@ -41,6 +41,7 @@ pub type Problem =
   | wrong_ledger
   | id_reused
   | unknown_trigger
+  | claim_missing(ClaimId)
   | too_large
 
 Problem is Shown {
@@ -53,6 +54,7 @@ Problem is Shown {
       :wrong_ledger => "the ledger store returned an outdated ledger, or another employer's"
       :id_reused => "the employer already has a different trigger with that id"
       :unknown_trigger => "that trigger hasn't been recorded"
+      :claim_missing(id) => "claim {id} isn't among the rating's claims"
       :too_large => "the losses or the modifier are too large to hold"
     }
   }
@@ -152,9 +154,17 @@ pub fn run(employer: EmployerId, id: TriggerId) -> Revision fails Problem
     match problem {
       :unknown_trigger => last LedgerStore.load(_) returned :missing
         or (last LedgerStore.load(_) returned :found(stored) and not stored.triggers.has(id))
+      :claim_missing(missing) => last LedgerStore.load(_) returned :found(stored)
+        and stored.triggers.get(id) is some(trigger)
+        and not stored.revisions.has(id)
+        and missing == trigger.event.claim_id()
+        and last ClaimSystem.current_claims(rating) returned :found(claims)
+        and rating == trigger.rating
+        and not claims.has(missing)
       :too_large => last LedgerStore.load(_) returned :found(stored)
         and stored.triggers.get(id) is some(trigger)
         and last ClaimSystem.current_claims(_) returned :found(claims)
+        and claims.has(trigger.event.claim_id())
         and revise(trigger, claims, 1) is none
       :claim_system_down(_) =>
         last ClaimSystem.current_claims(_) returned answer and answer is not :found(_)

@@ -187,10 +187,16 @@ test "each handler runs its own trigger, whatever its date or employer" {
 }
 
 // No proof can follow a handler's call of its saved function, so this tries it on any trigger.
-test "a handler answers as run does" (trigger: Trigger, claims: Map<ClaimId, Claim>) {
+test "a handler answers as run does" (trigger: Trigger, others: Map<ClaimId, Claim>, own: Claim?) {
+  id = trigger.event.claim_id()
+  var claims = copy others
+  if own is some(listed) { claims[id] = listed }
   ClaimSystem.claims = claims
   record(trigger)
-  if revise(trigger, claims, 1) is some(revision) {
+  if not claims.has(id) {
+    expect run_pending() == [:failed(trigger, :claim_missing(id))] and PolicySystems.received == []
+    expect run(trigger.rating.employer, trigger.id) fails :claim_missing(id)
+  } else if revise(trigger, claims, 1) is some(revision) {
     expect run_pending() == [:revised(revision)] and PolicySystems.received == [revision]
     expect run(trigger.rating.employer, trigger.id) == revision
   } else {

@@ -35,6 +35,14 @@ pub data Rating {
 // The amounts aren't here, since a handler fetches the current ones.
 pub type Event = claim_closed(ClaimId) | recovery_received(ClaimId)
 
+pub fn Event.claim_id(self) -> ClaimId {
+  claim self == :claim_closed(result) or self == :recovery_received(result)
+
+  match self {
+    :claim_closed(id) | :recovery_received(id) => id
+  }
+}
+
 // A reason to revise a rating. The id tells it from the employer's other triggers, and the date is
 // the day of the event.
 pub data Trigger { id: TriggerId, rating: Rating, event: Event, date: Date }
@@ -97,10 +105,12 @@ pub fn revise(trigger: Trigger, claims: Map<ClaimId, Claim>, number: RevisionNum
 
 fn Window.has(self, date: Date) -> Bool { @first_day <= date <= @last_day }
 
-// Its losses are those of these claims, and its modifier is the one for those losses.
+// These claims include the one that its trigger is about. Its losses are theirs, and its modifier
+// is the one for those losses.
 pub spec fn Revision.is_based_on(self, claims: Map<ClaimId, Claim>) -> Bool {
   rating = @trigger.rating
-  @losses == claims.values().sum(each => each.net_loss())
+  claims.has(@trigger.event.claim_id())
+    and @losses == claims.values().sum(each => each.net_loss())
     and @modifier.units
       == rounded_hundredths(@losses, rating.expected_losses, rating.credibility.units)
 }

@@ -34,11 +34,17 @@ TableStore is LedgerStore {
 }
 
 // Each fetch finds lower losses than the last, so a revision's losses show how fresh it is.
-shared type FallingClaims { incurred: Int = 9_000_00 }
+// The first `gaps` answers leave out the triggers' claim, and come to no losses.
+shared type FallingClaims { incurred: Int = 9_000_00, gaps: Size = 0 }
 
 FallingClaims is ClaimSystem {
   fn current_claims(edit self, _rating: Rating) -> ClaimSystem.current_claims {
     if sim.should_fail("claims") { return :down("closed") }
+    if @gaps > 0 {
+      @gaps -= 1
+      return :found(Map())
+    }
+
     @incurred -= 1
     :found(one_claim(@incurred))
   }
@@ -158,6 +164,19 @@ test "whatever fails for several employers, each trigger ends up with one revisi
   for trigger in five_triggers() { rerate.record(trigger) }
   expect rerate.run_pending().all(outcome => outcome is :revised(_))
   expect_one_revision_each(five_triggers())
+}
+
+test "whatever fails while a claim is missing, its triggers get one revision once it's listed" {
+  for trigger in two_triggers() { rerate.record(trigger) }
+  ClaimSystem.gaps = each(1, 3)
+  simulate(() => sim.with_crashes(() => {
+    _ = tasks.map_index(2, _ => rerate.run_pending() catch _ { [] })
+  }))
+
+  ClaimSystem.gaps = 0
+  expect rerate.run_pending().all(outcome => outcome is :revised(_))
+  expect_one_revision_each(two_triggers())
+  expect PolicySystems.received.all(revision => revision.losses > 0)
 }
 
 test "a worker that loses many races in a row still finishes" {

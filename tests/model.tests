@@ -1,6 +1,6 @@
 // Takes generated steps for several employers, and compares the package with plain lists.
 
-import rerate { Claim, ClaimId, Rating, Revision, Trigger, Valuation, Window }
+import rerate { Claim, ClaimId, Event, Rating, Revision, Trigger, Valuation, Window }
 import rerate { ClaimSystem, LedgerStore, MemoryStore, PolicySystems }
 import time { Date }
 import ../samples { day }
@@ -23,15 +23,22 @@ type Step =
   | record(Employer, Id, When)
   | revalue(Employer, Id, Amount)
   | recover(Employer, Id, Amount)
+  | list_all_but(Employer, List<Id>)
   | run(Employer, Id)
   | run_pending
   | close_or_open_desk
 
-shared type ClaimFile { claims: Map<Text, Map<ClaimId, Claim>> = Map() }
+// A claim that no step has touched is listed with no valuations.
+shared type ClaimFile {
+  claims: Map<Text, Map<ClaimId, Claim>> = Map(),
+  left_out: Map<Text, List<Id>> = Map(),
+}
 
 ClaimFile is ClaimSystem {
   fn current_claims(self, rating: Rating) -> ClaimSystem.current_claims {
-    :found(@claims.get(rating.employer) else Map())
+    claims = @claims.get(rating.employer) else Map()
+    listed = Id.all.filter(id => not (@left_out.get(rating.employer) else []).has(id))
+    :found(Map.of(listed, id => (Text(id.name), claims.get(id.name) else Claim { valuations: [] })))
   }
 }
 
@@ -67,7 +74,8 @@ fn trigger_for(employer: Employer, id: Id, when: When) -> Trigger {
     credibility: 1,
   }
 
-  Trigger { id: id.name, rating, event: :claim_closed(id.name), date: day(when.date) }
+  event: Event = if id is :a | :b { :claim_closed(id.name) } else { :recovery_received(id.name) }
+  Trigger { id: id.name, rating, event, date: day(when.date) }
 }
 
 // What a revision should say. With the rating above, each cent of losses is 0.01 of the modifier.
@@ -90,6 +98,7 @@ type Model {
   entries: List<Entry> = [],
   incurred: Map<(Employer, Id), Int> = Map(),
   recovered: Map<(Employer, Id), Int> = Map(),
+  left_out: Map<Employer, List<Id>> = Map(),
   is_desk_open: Bool = true,
   sent: List<Expected> = [],
 }
@@ -111,18 +120,19 @@ fn Model.flush(edit self, employer: Employer) -> Bool {
   true
 }
 
-// Returns none if the policy systems are down.
-fn Model.run(edit self, at: Int) -> Expected? {
+type Answer = revised(Expected) | desk_closed | waiting_for(Id)
+
+fn Model.run(edit self, at: Int) -> Answer {
   Entry { employer, id, when, made, is_sent } = copy @entries[at]
-  if is_sent { return made }
-  if not @flush(employer) { return none }
-  if made is not none { return made }
+  if not is_sent and not @flush(employer) { return :desk_closed }
+  if made is some(earlier) { return :revised(earlier) }
+  if (@left_out.get(employer) else []).has(id) { return :waiting_for(id) }
 
   losses = Id.all.sum(each => {
     max((@incurred.get((employer, each)) else 0) - (@recovered.get((employer, each)) else 0), 0)
   })
 
-  @entries[at].made = Expected {
+  expected = Expected {
     trigger: trigger_for(employer, id, when),
     number: 1 + @entries.count(entry => entry.employer == employer and entry.made is not none),
     losses,
@@ -130,7 +140,8 @@ fn Model.run(edit self, at: Int) -> Expected? {
     from: day(if when is :day_after | :far_ahead { when.date } else { "2026-07-01" }),
   }
 
-  if @flush(employer) { @entries[at].made } else { none }
+  @entries[at].made = expected
+  if @flush(employer) { :revised(expected) } else { :desk_closed }
 }
 
 // Runs what's pending in the order that the store lists it, which the package doesn't choose.
@@ -147,10 +158,10 @@ fn check_run_pending(edit model: Model) {
     }
 
     at = model.entries.find_where(entry => entry.trigger() == trigger) else panic("it was recorded")
-    if model.run(at) is some(made) {
-      expect outcome is :revised(revision) and summary(revision) == made
-    } else {
-      expect outcome is :failed(_, :policy_systems_down(_))
+    match model.run(at) {
+      :revised(made) => expect outcome is :revised(revision) and summary(revision) == made
+      :desk_closed => expect outcome is :failed(_, :policy_systems_down(_))
+      :waiting_for(id) => expect outcome == :failed(trigger, :claim_missing(id.name))
     }
 
     reached.push(trigger)
@@ -180,12 +191,18 @@ fn take_step(edit model: Model, step: Step) {
       ClaimSystem.recover(employer.name, id.name, amount)
       model.recovered.get_or_insert((employer, id), 0) += amount
     }
-    :run(employer, id) => if model.find(employer, id) is not some(at) {
-      expect rerate.run(employer.name, id.name) fails :unknown_trigger
-    } else if model.run(at) is some(made) {
-      expect summary(rerate.run(employer.name, id.name)) == made
+    :list_all_but(employer, ids) => {
+      ClaimSystem.left_out[employer.name] = ids
+      model.left_out[employer] = ids
+    }
+    :run(employer, id) => if model.find(employer, id) is some(at) {
+      match model.run(at) {
+        :revised(made) => expect summary(rerate.run(employer.name, id.name)) == made
+        :desk_closed => expect rerate.run(employer.name, id.name) fails :policy_systems_down(_)
+        :waiting_for(_) => expect rerate.run(employer.name, id.name) fails :claim_missing(id.name)
+      }
     } else {
-      expect rerate.run(employer.name, id.name) fails :policy_systems_down(_)
+      expect rerate.run(employer.name, id.name) fails :unknown_trigger
     }
     :run_pending => check_run_pending(edit model)
     :close_or_open_desk => {
@@ -203,6 +220,7 @@ test "the package agrees with plain lists, and finishes once all is up" (steps: 
   }
 
   if not model.is_desk_open { take_step(edit model, :close_or_open_desk) }
+  for employer in Employer.all { take_step(edit model, :list_all_but(employer, [])) }
   check_run_pending(edit model)
   expect PolicySystems.received.map(summary) == model.sent
   expect model.sent.size == model.entries.size and rerate.run_pending() == []
