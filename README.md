@@ -81,6 +81,9 @@ The three ports are in ports.stet. Each call has 30 seconds to answer.
   - Never put an older ledger back, as from a backup, without its later revisions. Their numbers would be used again, and the policy systems would ignore the new ones.
   - Each call reads and writes the employer's whole ledger, so it slows as that grows. With JSON in memory, recording and running 1,000 triggers for one employer took 3 s, and 4,000 took 48 s.
 - **`ClaimSystem`** returns all the claims in a rating's experience period, as they are now and not from a copy that lags. Record a trigger only after its event shows there, since a trigger is rerated just once.
+  - A revision is made only if your answer has the claim that its trigger names, with exactly that id. Otherwise the run fails with `claim_missing(id)`, which reads `claim C-1 isn't among the rating's claims`. The trigger stays pending, uses up no revision number and holds up no other trigger. Its next run fetches the claims afresh.
+  - **Only the trigger's own claim is looked for.** The absence of any other goes unnoticed, and its losses are left out of the revision.
+  - List a claim that has been struck from the experience with no valuations, as `Claim { valuations: [] }`. It counts as zero, and the rerate goes ahead.
   - A valuation counts whatever its date, so one with 2062 typed for 2026 outranks every later one. Correct the date in the claim system, and then record a new trigger.
 - **`PolicySystems`** receives the revisions, which are numbered from 1 for each employer. If an answer is lost, the very same revision is sent again, and a repeat may arrive late. So **accept and ignore a revision whose number isn't above the last that you applied for that employer.** A revision is only for its trigger's rating. From its `applies_from` on, it replaces that rating's earlier revisions, even one that starts on a later day.
   - An employer's revisions go out in order, and none is skipped, so one that you refuse holds up the rest. If you can never apply one, still accept it, and set it aside for staff.
@@ -98,26 +101,27 @@ These hold for every input, as long as memory lasts and nothing is canceled.
 - A ledger reads back from its JSON unchanged.
 
 **One call, whatever your providers answer**
-- Only `record` and `run` save, and only `run` sends. Each save asks to replace the version that was just loaded, and makes one change to it. It adds the trigger, or adds a revision from claims that were fetched since that load, or marks as sent a revision that the policy systems accepted.
+- Only `record` and `run` save, and only `run` sends. Each save asks to replace the version that was just loaded, and makes one change to it. It adds the trigger, or adds a revision from claims that were fetched since that load and include its trigger's own, or marks as sent a revision that the policy systems accepted.
 - `run` sends only the unsent revision of the ledger that it just loaded, and returns only one that's stored as sent. `record` succeeds only if the store confirmed that it has the trigger.
 - An outage never passes for an empty ledger. `ledger_of` returns what the store answered, and a trigger is only called unknown if the store said that it isn't there.
-- `record` and `run` fail only for the reason that their `Problem` gives, and never just because another worker saved first.
+- `record` and `run` fail only for the reason that their `Problem` gives, and never just because another worker saved first. So `claim_missing` names the trigger's claim, which the latest fetch for its rating lacked, and `too_large` comes only if that claim was there.
 - `pending_handlers` returns a handler for each trigger that the store lists, and a handler's saved function runs that trigger and gives `run`'s answer. `run_pending` runs as many handlers as there are triggers, returns an outcome for each, and names the right trigger in each failure. Both fail just when the store doesn't give its whole list.
 - `Ledger.pending` lists just the unfinished triggers. `MemoryStore` loads what it saved, saves just when the version matches, and lists every unfinished trigger.
 
 **Many calls.** proved.stet has a model of one employer's store, claim system and policy systems. Any number of workers make the saves and sends above, in any order, and any of those may be late, lost or repeated. In that model:
 - A trigger has at most one revision, which is applied at most once.
+- Each revision that's applied was made from claims that include its trigger's own.
 - Of two revisions that are applied, the later was made from claims that were fetched later.
 - A trigger that was saved stays pending until its revision has been applied.
 
-The model assumes that your providers do what's asked of them above. It counts a revision as applied even if you set it aside, or it starts after the term. Its steps restate the claims of `record` and `run`, and no proof checks that they match, so change the two together.
+The model starts from an empty ledger, and assumes that your providers do what's asked of them above. It counts a revision as applied even if you set it aside, or it starts after the term. Its steps restate the claims of `record` and `run`, and no proof checks that they match, so change the two together.
 
 ## What's only tested
-- Those three rules on the real code, and that each trigger does get its revision once the systems are back. Simulations try races, lost replies and crashes with up to two employers and five triggers. Generated steps for three employers are compared with a plain model.
+- Those four rules on the real code, and that each trigger does get its revision once the systems are back and its claim is listed. Simulations try races, lost replies and crashes with up to two employers and five triggers. Generated steps for three employers are compared with a plain model.
 - That `Handler.run` calls the handler's saved function and returns its answer, since a proof can't follow that call. So that a `:revised` outcome of `run_pending` is for the right trigger is only tested.
 - That a cancel or your own deadline is reported as `canceled`, and a slow system as down. A test stops the work during each call in turn.
 - Which texts `Credibility.read` accepts, and that a ledger's JSON keeps its present field names.
 
 ## What's checked at run time
-- A ledger that's read from JSON is refused if it breaks a rule on dates, modifiers, revision numbers or one revision for each trigger. The order of its keys doesn't matter. A ledger doesn't keep the claims, so wrong losses with a modifier to match aren't noticed. Nor is a lost `unsent` key, which makes an unsent revision look sent. Your store can catch that by comparing `ledger.version()` with the version that it stored.
+- A ledger that's read from JSON is refused if it breaks a rule on dates, modifiers, revision numbers or one revision for each trigger. The order of its keys doesn't matter. A ledger doesn't keep the claims, so wrong losses with a modifier to match aren't noticed, even if they were added up without the trigger's claim. Nor is a lost `unsent` key, which makes an unsent revision look sent. Your store can catch that by comparing `ledger.version()` with the version that it stored.
 - A call fails with `wrong_ledger` if the store returns another employer's ledger, or one that's no newer after a save.

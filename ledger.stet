@@ -69,6 +69,7 @@ pub fn add_trigger(edit ledger: Ledger, trigger: Trigger) {
 // Makes the trigger's revision from these claims. Returns false if the amounts are too large.
 pub fn add_revision(edit ledger: Ledger, id: TriggerId, claims: Map<ClaimId, Claim>) -> Bool {
   require ledger.triggers.has(id), not ledger.revisions.has(id), ledger.unsent is none
+  proved require claims.has(ledger.triggers[id].event.claim_id())
 
   claim result == (revise(ledger.triggers[id], claims, 1) is not none)
   claim if result {

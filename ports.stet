@@ -17,7 +17,8 @@ pub port LedgerStore {
 }
 
 pub port ClaimSystem {
-  // Returns every claim in this rating's experience period, as it's valued now.
+  // Returns every claim in this rating's experience period, as it's valued now. One that has been
+  // struck from the experience is listed with no valuations.
   current_claims(rating: Rating) readonly within 30s -> found(Map<ClaimId, Claim>) | down(Text)
 }
 

@@ -207,6 +207,8 @@ fn next_step(ledger: Ledger, id: TriggerId) -> Ledger {
     mark_sent(edit changed)
   } else {
     claims = fetch_claims(ledger.triggers[id].rating)
+    claim_id = ledger.triggers[id].event.claim_id()
+    if not claims.has(claim_id) { fail Problem.claim_missing(claim_id) }
     if not add_revision(edit changed, id, claims) { fail Problem.too_large }
   }
 

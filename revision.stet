@@ -81,6 +81,8 @@ pub Revision is Json
 
 // Returns none if the losses or the modifier are too large to hold.
 pub fn revise(trigger: Trigger, claims: Map<ClaimId, Claim>, number: RevisionNumber) -> Revision? {
+  proved require claims.has(trigger.event.claim_id())
+
   claim if result is some(revision) {
     revision.trigger == trigger and revision.number == number and revision.is_based_on(claims)
   }

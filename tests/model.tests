@@ -126,9 +126,11 @@ fn Model.run(edit self, at: Int) -> Answer {
   Entry { employer, id, when, made, is_sent } = copy @entries[at]
   if not is_sent and not @flush(employer) { return :desk_closed }
   if made is some(earlier) { return :revised(earlier) }
-  if (@left_out.get(employer) else []).has(id) { return :waiting_for(id) }
 
-  losses = Id.all.sum(each => {
+  listed = Id.all.filter(each => not (@left_out.get(employer) else []).has(each))
+  if not listed.has(id) { return :waiting_for(id) }
+
+  losses = listed.sum(each => {
     max((@incurred.get((employer, each)) else 0) - (@recovered.get((employer, each)) else 0), 0)
   })
 
