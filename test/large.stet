@@ -40,6 +40,11 @@ fn check_book(employers: Size, triggers_each: Size, claims_each: Size) {
       }
     }
 
+    // At first the claim system lists nothing, so every trigger has to wait.
+    early = with ClaimSystem = SameClaims { claims: Map() } { rerate.run_pending() }
+    waiting = early.count(outcome => outcome is :failed(_, :claim_missing(_)))
+    if waiting != employers * triggers_each { panic("only {waiting} triggers waited") }
+
     right = rerate.run_pending().count(outcome => outcome is :revised(made) and made.modifier == 1)
     if right != employers * triggers_each { panic("only {right} revisions were right") }
     if not rerate.run_pending().is_empty() { panic("a trigger is still pending") }
