@@ -6,7 +6,7 @@
 ## Rules that must always hold
 1. An employer's losses are the sum, in cents, of each claim's latest incurred amount minus its recoveries. A claim never counts for less than zero, so a large recovery on one can't cancel another.
 2. A revision is retroactive exactly when its trigger's date is within the window. It then applies from the rating's effective date, and otherwise from its own date, which is its trigger's and not the day that its handler runs.
-3. No revision applies before its rating's effective date. One whose trigger is outside the window and before that date applies from that date, and isn't marked retroactive.
+3. No revision applies before its rating's effective date. If a trigger is outside the window and earlier than that, its revision applies from the effective date, and isn't marked retroactive.
 4. A trigger produces at most one revision, however often its handler is retried, even after a crash or by several workers at once.
 5. Lower losses never give a higher modifier.
 6. A recorded trigger is never lost. It stays pending until the policy systems have accepted its revision.

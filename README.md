@@ -61,7 +61,7 @@ Each fails with a `Problem`, and is safe to repeat, even from several workers at
 
 The modifier is `(Z × losses + (1 − Z) × expected) / expected`, rounded half up to two places, where Z is the rating's credibility. There's no split into primary and excess losses, and no cap. You give the window's first and last day with each rating, and both count as inside it. No revision applies before its rating's effective date.
 
-A rerate uses the current valuations, however late it runs. So a retroactive revision also takes back what changed after the window closed.
+A rerate uses the current valuations, however late it runs. So a retroactive revision also backdates what changed after the window closed.
 
 ### Outside input
 Building a value that's out of range or blank panics. So pass outside input through these, which return none instead.
