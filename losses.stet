@@ -5,13 +5,21 @@ import time { Date }
 
 pub type Cents = Int where it >= 0
 pub type ClaimId = Text
+pub type AccidentId = Text
 
 // What a claim was thought to cost on one day: all that had been paid, plus what was reserved.
 pub data Valuation { date: Date, incurred: Cents }
 
 // The valuations may be in any order of dates. Of two on one day, the later in the list corrects
 // the earlier.
-pub data Claim { valuations: List<Valuation>, recoveries: List<Cents> = [] }
+pub data Claim {
+  valuations: List<Valuation>,
+  recoveries: List<Cents> = [],
+
+  // Only a split plan looks at these two.
+  is_medical_only: Bool = false,
+  accident_id: AccidentId? = none,  // With none or an empty one, it's an accident by itself.
+}
 
 // Returns the sum of the claims' net losses, or none if that doesn't fit in an Int.
 pub fn total_losses(claims: Map<ClaimId, Claim>) -> Cents? {
