@@ -1,7 +1,7 @@
 // A split plan, which limits large losses and weighs how often they happen above their size.
 
 import ./losses { Cents }
-import ./modifier { Credibility, Modifier }
+import ./modifier { Credibility, ExpectedLosses, Modifier }
 
 // Its rating also bounds the expected primary losses and the excess credibility.
 pub data SplitPlan {
@@ -36,4 +36,39 @@ pub fn SplitPlan.of(
   if split_point < 1 or claim_limit < split_point or expected_primary < 0 { return none }
   if maximum_modifier is some(maximum) and maximum < 1 { return none }
   SplitPlan { split_point, claim_limit, expected_primary, excess_credibility, maximum_modifier }
+}
+
+// Whether a rating with these expected losses and this credibility can have the plan.
+pub fn SplitPlan.suits(self, expected: ExpectedLosses, credibility: Credibility) -> Bool {
+  @expected_primary <= expected and @excess_credibility <= credibility
+}
+
+pub data PlanModifier { modifier: Modifier, is_lowered_by_maximum: Bool }
+
+// Weighs the primary losses by the rating's credibility and the excess by the plan's, each against
+// what was expected. Returns none if there's no maximum, and the result is too large to hold.
+pub fn SplitPlan.modifier_for(
+  self,
+  primary: Cents,
+  excess: Cents,
+  expected: ExpectedLosses,
+  credibility: Credibility,
+) -> PlanModifier? {
+  require @suits(expected, credibility)
+
+  blended = blend(primary, @expected_primary, credibility)
+    + blend(excess, expected - @expected_primary, @excess_credibility)
+  divisor = 100 * i128(expected)
+  hundredths = (blended + divisor / 2) / divisor
+  if @maximum_modifier is some(maximum) and hundredths > maximum.units {
+    return PlanModifier { modifier: maximum, is_lowered_by_maximum: true }
+  }
+
+  PlanModifier { modifier: Modifier.units(try Int.of(hundredths)), is_lowered_by_maximum: false }
+}
+
+// The result is in ten-thousandths of a cent, so nothing is rounded.
+fn blend(actual: Cents, expected: Cents, credibility: Credibility) -> i128 {
+  weight = i128(credibility.units)
+  weight * actual + (10_000 - weight) * expected
 }
