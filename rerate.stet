@@ -12,7 +12,9 @@ import ./ledger as ledgers { add_revision, add_trigger, mark_sent }
 import ./losses
 import ./modifier
 import ./revision as revisions { revise }
+import ./split_plan
 
+pub type AccidentId = losses.AccidentId
 pub type Cents = losses.Cents
 pub type Claim = losses.Claim
 pub type ClaimId = losses.ClaimId
@@ -22,11 +24,14 @@ pub type Credibility = modifier.Credibility
 pub type ExpectedLosses = modifier.ExpectedLosses
 pub type Modifier = modifier.Modifier
 
+pub type SplitPlan = split_plan.SplitPlan
+
 pub type EmployerId = revisions.EmployerId
 pub type Event = revisions.Event
 pub type Rating = revisions.Rating
 pub type Revision = revisions.Revision
 pub type RevisionNumber = revisions.RevisionNumber
+pub type SplitFigures = revisions.SplitFigures
 pub type Trigger = revisions.Trigger
 pub type TriggerId = revisions.TriggerId
 pub type Window = revisions.Window

@@ -2,8 +2,10 @@
 
 import json { Json }
 import time { Date }
+import ./counting { Counted, count_losses }
 import ./losses { Cents, Claim, ClaimId, total_losses }
 import ./modifier { Credibility, ExpectedLosses, Modifier, modifier_for, rounded_hundredths }
+import ./split_plan { PlanModifier, SplitPlan, modifier_under, suits }
 
 pub type EmployerId = Text where not it.is_empty(), "can't be blank"
 pub type TriggerId = Text where not it.is_empty(), "can't be blank"
@@ -30,6 +32,18 @@ pub data Rating {
   window: Window,
   expected_losses: ExpectedLosses,
   credibility: Credibility,
+  plan: SplitPlan? = none,
+} where if plan is some(split_plan) { suits(split_plan, expected_losses, credibility) }
+
+// Returns none if the plan's expected primary losses or excess credibility is above the rating's.
+pub fn Rating.with_plan(self, plan: SplitPlan) -> Rating? {
+  claim never panics
+  claim (result is not none)
+    == (plan.expected_primary <= @expected_losses and plan.excess_credibility <= @credibility)
+  claim if result is some(rating) { rating == Rating { ..self, plan } }
+
+  if not suits(plan, @expected_losses, @credibility) { return none }
+  Rating { ..self, plan }
 }
 
 // The amounts aren't here, since a handler fetches the current ones.
@@ -50,6 +64,14 @@ pub data Trigger { id: TriggerId, rating: Rating, event: Event, date: Date }
 // An employer's revisions are numbered from 1, in the order that they're made.
 pub type RevisionNumber = Int where it >= 1
 
+// How a split plan counted a revision's losses.
+pub data SplitFigures {
+  primary: Cents,
+  excess: Cents,
+  left_out: Cents,
+  is_lowered_by_maximum: Bool,
+}
+
 pub type Revision {
   pub readonly trigger: Trigger,
   pub readonly number: RevisionNumber,
@@ -57,6 +79,7 @@ pub type Revision {
   pub readonly modifier: Modifier,
   pub readonly is_retroactive: Bool,
   pub readonly applies_from: Date,
+  pub readonly split: SplitFigures?,
 }
   claim @is_retroactive
     == (@trigger.rating.window.first_day <= @trigger.date <= @trigger.rating.window.last_day)
@@ -71,10 +94,22 @@ pub type Revision {
     @applies_from == @trigger.rating.effective_date
   }
 
+  claim (@split is none) == (@trigger.rating.plan is none),
+    "its split figures are missing under a plan, or present without one"
+  claim if @split is some(split) { split.primary + split.excess + split.left_out == @losses },
+    "its split figures don't add up to its losses"
+
   // The modifier is the one for these losses, so it never turns a premium into a payment.
-  claim modifier_for(@losses, @trigger.rating.expected_losses, @trigger.rating.credibility)
-      == @modifier,
+  claim if @trigger.rating.plan is none {
+    modifier_for(@losses, @trigger.rating.expected_losses, @trigger.rating.credibility) == @modifier
+  },
     "its modifier doesn't follow from its losses and rating"
+  claim if @trigger.rating.plan is some(plan) and @split is some(split) {
+    rating = @trigger.rating
+    modifier_under(plan, split.primary, split.excess, rating.expected_losses, rating.credibility)
+      == PlanModifier { modifier: @modifier, is_lowered_by_maximum: split.is_lowered_by_maximum }
+  },
+    "its modifier doesn't follow from its split figures and rating"
   claim @modifier >= 0
 
 pub Revision is Json
@@ -88,13 +123,11 @@ pub fn revise(trigger: Trigger, claims: Map<ClaimId, Claim>, number: RevisionNum
   }
 
   claim (result is not none)
-    == (total_losses(claims) is some(total)
-      and modifier_for(total, trigger.rating.expected_losses, trigger.rating.credibility)
-        is not none)
+    == (total_losses(claims) is some(total) and trigger.rating.rate(claims, total) is not none)
 
   rating = trigger.rating
   losses = try total_losses(claims)
-  modifier = try modifier_for(losses, rating.expected_losses, rating.credibility)
+  (modifier, split) = try rating.rate(claims, losses)
   is_retroactive = rating.window.has(trigger.date)
   applies_from = if is_retroactive or trigger.date < rating.effective_date {
     rating.effective_date
@@ -102,7 +135,19 @@ pub fn revise(trigger: Trigger, claims: Map<ClaimId, Claim>, number: RevisionNum
     trigger.date
   }
 
-  Revision { trigger, number, losses, modifier, is_retroactive, applies_from }
+  Revision { trigger, number, losses, modifier, is_retroactive, applies_from, split }
+}
+
+// Returns the modifier, with its figures if there's a plan, or none if it's too large to hold.
+fn Rating.rate(self, claims: Map<ClaimId, Claim>, losses: Cents) -> (Modifier, SplitFigures?)? {
+  proved require losses == claims.values().sum(each => each.net_loss())
+
+  plan = @plan else return (try modifier_for(losses, @expected_losses, @credibility), none)
+  Counted { primary, excess } = count_losses(claims, plan)
+  PlanModifier { modifier, is_lowered_by_maximum } =
+    try modifier_under(plan, primary, excess, @expected_losses, @credibility)
+  left_out = losses - primary - excess
+  (modifier, SplitFigures { primary, excess, left_out, is_lowered_by_maximum })
 }
 
 fn Window.has(self, date: Date) -> Bool { @first_day <= date <= @last_day }
@@ -113,6 +158,8 @@ pub spec fn Revision.is_based_on(self, claims: Map<ClaimId, Claim>) -> Bool {
   rating = @trigger.rating
   claims.has(@trigger.event.claim_id())
     and @losses == claims.values().sum(each => each.net_loss())
-    and @modifier.units
-      == rounded_hundredths(@losses, rating.expected_losses, rating.credibility.units)
+    and if rating.plan is none {
+      @modifier.units
+        == rounded_hundredths(@losses, rating.expected_losses, rating.credibility.units)
+    }
 }

@@ -39,28 +39,28 @@ pub fn SplitPlan.of(
 }
 
 // Whether a rating with these expected losses and this credibility can have the plan.
-pub fn SplitPlan.suits(self, expected: ExpectedLosses, credibility: Credibility) -> Bool {
-  @expected_primary <= expected and @excess_credibility <= credibility
+pub fn suits(plan: SplitPlan, expected: ExpectedLosses, credibility: Credibility) -> Bool {
+  plan.expected_primary <= expected and plan.excess_credibility <= credibility
 }
 
 pub data PlanModifier { modifier: Modifier, is_lowered_by_maximum: Bool }
 
 // Weighs the primary losses by the rating's credibility and the excess by the plan's, each against
 // what was expected. Returns none if there's no maximum, and the result is too large to hold.
-pub fn SplitPlan.modifier_for(
-  self,
+pub fn modifier_under(
+  plan: SplitPlan,
   primary: Cents,
   excess: Cents,
   expected: ExpectedLosses,
   credibility: Credibility,
 ) -> PlanModifier? {
-  require @suits(expected, credibility)
+  require suits(plan, expected, credibility)
 
-  blended = blend(primary, @expected_primary, credibility)
-    + blend(excess, expected - @expected_primary, @excess_credibility)
+  blended = blend(primary, plan.expected_primary, credibility)
+    + blend(excess, expected - plan.expected_primary, plan.excess_credibility)
   divisor = 100 * i128(expected)
   hundredths = (blended + divisor / 2) / divisor
-  if @maximum_modifier is some(maximum) and hundredths > maximum.units {
+  if plan.maximum_modifier is some(maximum) and hundredths > maximum.units {
     return PlanModifier { modifier: maximum, is_lowered_by_maximum: true }
   }
 

@@ -18,7 +18,7 @@ expect SplitPlan.of(15_000_00, 200_000_00, 20_000_00, 0.1) == acme_plan
 // Acme's modifier, and whether the maximum lowered it.
 fn rated(primary: Cents, excess: Cents, maximum_modifier: Modifier?) -> (Modifier, Bool)? {
   plan = SplitPlan { ..acme_plan, maximum_modifier }
-  found = try plan.modifier_for(primary, excess, 50_000_00, 0.4)
+  found = try modifier_under(plan, primary, excess, 50_000_00, 0.4)
   (found.modifier, found.is_lowered_by_maximum)
 }
 
@@ -42,10 +42,10 @@ test "the modifier is rounded once, half up, before it's compared with the maxim
 test "a modifier that's too large to hold is the maximum, or else refused" {
   largest = Int.max_value()
   plan = SplitPlan { ..acme_plan, expected_primary: 0, excess_credibility: 1 }
-  expect plan.modifier_for(largest, 0, 100, 1)?.modifier == Modifier.units(largest)
-  expect plan.modifier_for(largest, 1, 100, 1) is none
+  expect modifier_under(plan, largest, 0, 100, 1)?.modifier == Modifier.units(largest)
+  expect modifier_under(plan, largest, 1, 100, 1) is none
 
   modifier = each(1.00, Modifier.units(largest))
-  expect SplitPlan { ..plan, maximum_modifier: modifier }.modifier_for(largest, largest, 1, 1)
+  expect modifier_under(SplitPlan { ..plan, maximum_modifier: modifier }, largest, largest, 1, 1)
     == PlanModifier { modifier, is_lowered_by_maximum: true }
 }

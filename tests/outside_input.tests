@@ -1,7 +1,8 @@
 // Checks outside input as the README says to, with only what an importing program can see.
 
 import rerate { Cents, Credibility, EmployerId, ExpectedLosses, TriggerId, Window }
-import ../samples { day }
+import rerate { Modifier, Rating, SplitPlan }
+import ../samples { acme_plan, day, rating_of }
 
 fn read_units(text: Str) -> Int? { Credibility.read(text)?.units }
 
@@ -40,4 +41,22 @@ test "amounts and ids are refused if they're out of range or blank" {
   expect ExpectedLosses.of(1) == 1 and ExpectedLosses.of(0) is none
   expect EmployerId.of("acme") == "acme" and EmployerId.of("") is none
   expect TriggerId.of("T-1") == "T-1" and TriggerId.of("") is none
+}
+
+const acme = Rating { ..rating_of("acme"), expected_losses: 50_000_00, credibility: 0.4 }
+
+fn planned(split_point: Int, limit: Int, expected: Int, weight: Str, maximum: Str) -> Rating? {
+  excess_credibility = try Credibility.read(weight)
+  highest: Modifier? = if maximum.is_empty() { none } else { try Modifier.read(maximum) }
+  acme.with_plan(try SplitPlan.of(split_point, limit, expected, excess_credibility, highest))
+}
+
+test "a plan is refused if it's out of range, by itself or for its rating" {
+  expect planned(15_000_00, 200_000_00, 20_000_00, "0.1", "") == Rating { ..acme, plan: acme_plan }
+  expect planned(0, 200_000_00, 20_000_00, "0.1", "") is none
+  expect planned(15_000_00, 14_999_99, 20_000_00, "0.1", "") is none
+  expect planned(15_000_00, 200_000_00, 50_000_01, "0.1", "") is none
+  expect planned(15_000_00, 200_000_00, 20_000_00, "0.4001", "") is none
+  expect planned(15_000_00, 200_000_00, 20_000_00, "0.1", each("0.99", "-2", "1.505", "x")) is none
+  expect planned(15_000_00, 15_000_00, 50_000_00, "0.4", "1.00") is not none
 }

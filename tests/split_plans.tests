@@ -1,0 +1,148 @@
+// Rerates Acme under a split plan, with only what an importing program can see.
+
+import rerate { Claim, ClaimId, Modifier, Rating, Revision, SplitPlan, Trigger }
+import rerate { ClaimSystem, LedgerStore, MemoryStore, PolicySystems }
+import ../samples { acme_plan, claim_of, closing, day, from_accident, listed, medical, rating_of }
+
+shared type ClaimFile { claims: Map<ClaimId, Claim> = Map() }
+
+ClaimFile is ClaimSystem {
+  fn current_claims(self, _rating: Rating) -> ClaimSystem.current_claims { :found(@claims) }
+}
+
+shared type Inbox { received: List<Revision> = [] }
+
+Inbox is PolicySystems {
+  fn send(edit self, revision: Revision) -> PolicySystems.send {
+    @received.push(revision)
+    :accepted
+  }
+}
+
+with LedgerStore = MemoryStore.new(), ClaimSystem = ClaimFile {}, PolicySystems = Inbox {}
+
+const two_claims: List<Claim> = [claim_of(35_000_00, [10_000_00]), claim_of(95_000_00)]
+
+fn t1(plan: SplitPlan? = acme_plan) -> Trigger {
+  rating = Rating { ..rating_of("acme"), expected_losses: 50_000_00, credibility: 0.4, plan }
+  Trigger { ..closing("T-1"), rating }
+}
+
+fn recovery(id: Str, date: Str) -> Trigger {
+  Trigger { ..t1(), id, event: :recovery_received("C-1"), date: day(date) }
+}
+
+fn with_maximum(maximum: Modifier) -> SplitPlan {
+  SplitPlan { ..acme_plan, maximum_modifier: maximum }
+}
+
+fn revised(claims: [Claim], trigger: Trigger = t1()) -> Revision {
+  ClaimSystem.claims = listed(claims)
+  rerate.record(trigger)
+  revision = rerate.run("acme", trigger.id)
+  expect PolicySystems.received.last() == revision
+  revision
+}
+
+type Dollars = Decimal(2)
+
+// Gives the losses / primary / excess / left out in dollars, and then the modifier.
+fn figures(revision: Revision) -> Text {
+  split = revision.split else return "{Dollars.units(revision.losses)}: {revision.modifier}"
+  amounts = [revision.losses, split.primary, split.excess, split.left_out].map(
+    cents => Dollars.units(cents).text().replace(".00", "")
+  )
+  note = if split.is_lowered_by_maximum { ", lowered" } else { "" }
+  "{amounts.join(" / ")}: {revision.modifier}{note}"
+}
+
+fn timing(revision: Revision) -> (Int, Bool, Text) {
+  (revision.number, revision.is_retroactive, "{revision.applies_from}")
+}
+
+// Runs T-1 with a store of its own, so that it starts afresh.
+fn rated(claims: [Claim], plan: SplitPlan? = acme_plan) -> Text {
+  with LedgerStore = MemoryStore.new() { figures(revised(claims, t1(plan))) }
+}
+
+test "a plan weighs primary and excess losses apart" {
+  revision = revised(two_claims)
+  expect figures(revision) == "120000 / 30000 / 90000 / 0: 1.20"
+  expect timing(revision) == (1, true, "2026-07-01")
+  expect rated(two_claims, none) == "120000.00: 1.56"
+}
+
+test "a recovery on a large claim only helps once the claim is below the limit" {
+  expect figures(revised([claim_of(1_500_000_00)])) == "1500000 / 15000 / 185000 / 1300000: 1.27"
+
+  second = revised([claim_of(1_500_000_00, [1_000_000_00])], recovery("T-2", "2026-11-01"))
+  expect figures(second) == "500000 / 15000 / 185000 / 300000: 1.27"
+  expect timing(second) == (2, true, "2026-07-01")
+
+  third =
+    revised([claim_of(1_500_000_00, [1_000_000_00, 400_000_00])], recovery("T-3", "2027-02-01"))
+  expect figures(third) == "100000 / 15000 / 85000 / 0: 1.07"
+  expect timing(third) == (3, false, "2027-02-01")
+}
+
+test "many small claims are all primary, and the maximum only lowers what's above it" {
+  ten = List.filled(10, from_accident("", 10_000_00))
+  expect rated(ten) == "100000 / 100000 / 0 / 0: 1.58"
+  expect rated(ten, with_maximum(1.50)) == "100000 / 100000 / 0 / 0: 1.50, lowered"
+  expect rated(ten, with_maximum(1.58)) == "100000 / 100000 / 0 / 0: 1.58"
+}
+
+test "a medical-only claim counts at 30% under a plan, and in full without one" {
+  expect rated([medical(25_000_05)]) == "25000.05 / 4500 / 3000.01 / 17500.04: 0.82"
+  expect rated([medical(25_000_05)], none) == "25000.05: 0.80"
+  expect rated([medical(300_000_00)]) == "300000 / 4500 / 55500 / 240000: 0.93"
+}
+
+test "one accident's claims are limited together under a plan, and not without one" {
+  other = from_accident("a-1", 10_000_00)
+  large = List.filled(3, from_accident("A-1", 180_000_00)) + [other]
+  small = List.filled(3, from_accident("A-1", 12_000_00)) + [other]
+  expect rated(large) == "550000 / 40000 / 370000 / 140000: 1.84"
+  expect rated(small) == "46000 / 40000 / 6000 / 0: 1.11"
+  expect rated(large, none) == "550000.00: 5.00"
+}
+
+test "half a point rounds up, and no losses give the lowest modifier" {
+  expect rated([claim_of(3_125_00)]) == "3125 / 3125 / 0 / 0: 0.81"
+  expect rated([claim_of(3_124_99)]) == "3124.99 / 3124.99 / 0 / 0: 0.80"
+  expect rated([Claim { valuations: [] }]) == "0 / 0 / 0 / 0: 0.78"
+}
+
+test "an id can't be reused with another plan" {
+  first: SplitPlan? = each(none, with_maximum(2))
+  rerate.record(t1(first))
+  expect rerate.record(t1()) fails :id_reused
+  expect rerate.record(t1(first)) succeeds
+  expect rerate.ledger_of("acme").pending() == [t1(first)]
+}
+
+test "a retry sends the same figures, even if the claims have changed" {
+  PolicySystems.send.answer_next(:timed_out)
+  expect revised(two_claims) fails :policy_systems_down(_)
+
+  revision = revised([medical(1_00)])
+  expect figures(revision) == "120000 / 30000 / 90000 / 0: 1.20"
+  expect PolicySystems.send.calls.map(call => call.args.revision) == [revision, revision]
+}
+
+test "losses that are too large fail the run, however little of them would count" {
+  trigger = t1(with_maximum(2))
+  expect revised([claim_of(Int.max_value()), claim_of(1)], trigger) fails :too_large
+  expect rerate.ledger_of("acme").pending() == [trigger] and PolicySystems.received == []
+}
+
+test "a modifier that's too large fails the run, unless there's a maximum" {
+  largest = Int.max_value()
+  plan = SplitPlan { ..acme_plan, split_point: largest, claim_limit: largest, expected_primary: 0 }
+  rating = Rating { ..t1().rating, expected_losses: 1, plan }
+  expect revised([claim_of(largest)], Trigger { ..t1(), rating }) fails :too_large
+
+  limited = Rating { ..rating, plan: SplitPlan { ..plan, maximum_modifier: 2 } }
+  revision = revised([claim_of(largest)], Trigger { ..t1(), id: "T-2", rating: limited })
+  expect revision.modifier == 2 and revision.split?.is_lowered_by_maximum == true
+}
