@@ -1,6 +1,7 @@
 // Rerates Acme under a split plan, with only what an importing program can see.
 
-import rerate { Claim, ClaimId, Modifier, Rating, Revision, SplitPlan, Trigger }
+import json
+import rerate { Claim, ClaimId, Ledger, Modifier, Rating, Revision, SplitPlan, Trigger }
 import rerate { ClaimSystem, LedgerStore, MemoryStore, PolicySystems }
 import ../samples { acme_plan, claim_of, closing, day, from_accident, listed, medical, rating_of }
 
@@ -145,4 +146,90 @@ test "a modifier that's too large fails the run, unless there's a maximum" {
   limited = Rating { ..rating, plan: SplitPlan { ..plan, maximum_modifier: 2 } }
   revision = revised([claim_of(largest)], Trigger { ..t1(), id: "T-2", rating: limited })
   expect revision.modifier == 2 and revision.split?.is_lowered_by_maximum == true
+}
+
+// What the package stored for T-1 before it had plans, byte for byte.
+fn earlier_ledger() -> Text {
+  trigger = `{"id":"T-1","rating":{"employer":"acme","effective_date":"2026-07-01",`
+    + `"window":{"first_day":"2026-07-01","last_day":"2026-12-31"},"expected_losses":5000000,`
+    + `"credibility":0.4000},"event":{"claim_closed":"C-1"},"date":"2026-09-15"}`
+  stored = `{"employer":"acme","triggers":{"T-1":TRIGGER},"revisions":{"T-1":{"trigger":TRIGGER,`
+    + `"number":1,"losses":12000000,"modifier":1.56,"is_retroactive":true,`
+    + `"applies_from":"2026-07-01"}}}`
+  stored.replace("TRIGGER", trigger)
+}
+
+// That ledger, once T-2 has been rerated under the plan.
+fn mixed_ledger() -> Ledger {
+  expect LedgerStore.save(json.decode<Ledger>(earlier_ledger()), 0) is :saved
+  _ = revised(two_claims, recovery("T-2", "2026-10-01"))
+  rerate.ledger_of("acme")
+}
+
+// Stores hold these, so the names are written out.
+const stored_plan = `,"plan":{"split_point":1500000,"claim_limit":20000000,`
+  + `"expected_primary":2000000,"excess_credibility":0.1000}`
+
+const stored_split =
+  `,"split":{"primary":3000000,"excess":9000000,"left_out":0,"is_lowered_by_maximum":false}`
+
+test "a ledger with no plan is stored as it was before" {
+  _ = revised(two_claims, t1(none))
+  expect json.encode(rerate.ledger_of("acme")) == earlier_ledger()
+}
+
+test "an earlier ledger takes a revision under a plan, and reads back" {
+  ledger = mixed_ledger()
+  expect figures(ledger.revisions["T-1"]) == "120000.00: 1.56"
+  expect figures(ledger.revisions["T-2"]) == "120000 / 30000 / 90000 / 0: 1.20"
+  expect ledger.revisions["T-2"].number == 2
+  expect json.decode<Ledger>(json.encode(ledger)) == ledger
+}
+
+test "a stored ledger is refused if its plan or its figures are wrong" {
+  largest = "{Int.max_value()}"
+  (right, wrong): (Text, Text) = each(
+    (`"modifier":1.20`, `"modifier":1.56`),
+    (`"primary":3000000`, `"primary":4000000`),
+    (`"primary":3000000,"excess":9000000`, `"primary":4000000,"excess":8000000`),
+    (`"left_out":0`, `"left_out":1`),
+    (`"excess":9000000,"left_out":0`, `"excess":9000001,"left_out":-1`),
+    (`"excess":9000000,"left_out":0`, `"excess":` + largest + `,"left_out":` + largest),
+    (`"left_out":0,`, ""),
+    (`"is_lowered_by_maximum":false`, `"is_lowered_by_maximum":true`),
+    (`,"is_lowered_by_maximum":false`, ""),
+    (stored_split, ""),
+    (stored_plan, ""),
+    (`"modifier":1.56`, `"modifier":1.56` + stored_split),
+    (`"split_point":1500000`, `"split_point":0`),
+    (`"claim_limit":20000000`, `"claim_limit":1499999`),
+    (`"expected_primary":2000000`, `"expected_primary":5000001`),
+    (`"excess_credibility":0.1000`, `"excess_credibility":0.4001`),
+    (`"excess_credibility":0.1000`, `"excess_credibility":0.1000,"maximum_modifier":1.19`),
+  )
+  saved = json.encode(mixed_ledger())
+  expect saved.contains(right)
+  expect json.try_decode<Ledger>(saved.replace(right, wrong)) is none
+}
+
+test "a stored revision has to say that its maximum lowered it" {
+  _ = revised(two_claims, t1(with_maximum(1.10)))
+  saved = json.encode(rerate.ledger_of("acme"))
+  expect json.decode<Ledger>(saved) == rerate.ledger_of("acme")
+
+  (right, wrong) = each(
+    (`"is_lowered_by_maximum":true`, `"is_lowered_by_maximum":false`),
+    (`"modifier":1.10`, `"modifier":1.20`),
+    (`,"maximum_modifier":1.10`, ""),
+  )
+  expect saved.contains(right)
+  expect json.try_decode<Ledger>(saved.replace(right, wrong)) is none
+}
+
+test "a stored trigger is refused if its plan doesn't suit its rating, even with no revision" {
+  rerate.record(t1())
+  saved = json.encode(rerate.ledger_of("acme"))
+  (right, wrong) = each((":0.1000", ":0.4001"), (":2000000,", ":5000001,"), (":1500000,", ":0,"))
+  expect saved.contains(right)
+  expect json.try_decode<Ledger>(saved.replace(right, wrong)) is none
 }
