@@ -1,4 +1,5 @@
-import ./samples { closing, day, one_claim, rating_of }
+import ./samples { claim_of, closing, day, listed, one_claim, rating_of, valued }
+import ./tests/plain_plan { PlainClaim, rate_plainly }
 
 fn revised(trigger: Trigger) -> Revision {
   revise(trigger, one_claim(6_000_00), 1) else panic("those losses are small")
@@ -36,4 +37,70 @@ test "a window can open after the effective date, and last one day" {
 test "there's no revision if the modifier is too large to hold" {
   rating = Rating { ..rating_of("acme"), expected_losses: 1 }
   expect revise(Trigger { ..closing("T-1"), rating }, one_claim(Int.max_value()), 1) is none
+}
+
+// With amounts this small and so few ids, claims often share an accident and reach its limits.
+type Small = Int where 0 <= it <= 60
+
+table Mark | id: Text? {
+  absent   | none
+  empty    | ""
+  crash    | "A-1"
+  fall     | "C-1"
+}
+
+data Sample { incurred: Small, is_medical_only: Bool, mark: Mark }
+data Terms { amounts: [Small; 4], weights: [Credibility; 2], surcharge: Small? }
+
+fn Sample.as_claim(self) -> Claim {
+  Claim { ..claim_of(@incurred), is_medical_only: @is_medical_only, accident_id: @mark.id }
+}
+
+fn Terms.trigger(self) -> Trigger {
+  plan = SplitPlan {
+    split_point: 1 + min(@amounts[0], @amounts[1]),
+    claim_limit: 1 + max(@amounts[0], @amounts[1]),
+    expected_primary: min(@amounts[2], @amounts[3] + 1),
+    excess_credibility: min(@weights[0], @weights[1]),
+    maximum_modifier: @surcharge.map(points => Modifier.units(100 + points)),
+  }
+
+  credibility = max(@weights[0], @weights[1])
+  rating = Rating { ..rating_of("acme"), expected_losses: @amounts[3] + 1, credibility, plan }
+  Trigger { ..closing("T-1"), rating }
+}
+
+test "a plan's figures agree with a plain version" (
+  own: Sample,
+  others: List<Sample>,
+  terms: Terms,
+) {
+  samples = [own] + others
+  revision = revise(terms.trigger(), listed(samples.map(each => each.as_claim())), 1)
+    else panic("those losses are small")
+  plain = samples.map(each => PlainClaim {
+    net: each.incurred,
+    is_medical_only: each.is_medical_only,
+    accident: each.mark.id else "",
+  })
+
+  expect (Int(revision.modifier.units), revision.split)
+    == rate_plainly(plain, terms.trigger().rating)
+}
+
+test "a lower valuation or a further recovery never raises the modifier" (
+  own: Sample,
+  others: List<Sample>,
+  terms: Terms,
+  amount: Small,
+) {
+  var claims = listed(([own] + others).map(each => each.as_claim()))
+  before = revise(terms.trigger(), claims, 1) else panic("those losses are small")
+  if each(false, true) {
+    claims["C-1"].recoveries.push(amount)
+  } else {
+    claims["C-1"].valuations.push(valued("2026-09-15", min(amount, own.incurred)))
+  }
+
+  expect revise(terms.trigger(), claims, 2) is some(after) and after.modifier <= before.modifier
 }

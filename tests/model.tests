@@ -2,8 +2,10 @@
 
 import rerate { Claim, ClaimId, Event, Rating, Revision, Trigger, Valuation, Window }
 import rerate { ClaimSystem, LedgerStore, MemoryStore, PolicySystems }
+import rerate { SplitFigures, SplitPlan }
 import time { Date }
 import ../samples { day }
+import ./plain_plan { PlainClaim, rate_plainly }
 
 // With so few of each, steps often name the same one.
 type Employer = acme | bolt | cole
@@ -19,10 +21,18 @@ table When    | date: Str {
   far_ahead   | "9999-12-31"
 }
 
+table Marks        | is_medical_only: Bool | accident: Str {
+  plain            | false                 | ""
+  medical          | true                  | ""
+  in_crash         | false                 | "a"
+  medical_in_crash | true                  | "a"
+}
+
 type Step =
   | record(Employer, Id, When)
   | revalue(Employer, Id, Amount)
   | recover(Employer, Id, Amount)
+  | mark(Employer, Id, Marks)
   | list_all_but(Employer, List<Id>)
   | run(Employer, Id)
   | run_pending
@@ -53,6 +63,13 @@ fn ClaimFile.recover(edit self, employer: Str, id: Str, amount: Amount) {
   claims.get_or_insert(id, Claim { valuations: [] }).recoveries.push(amount)
 }
 
+fn ClaimFile.mark(edit self, employer: Str, id: Str, marks: Marks) {
+  edit claims = @claims.get_or_insert(employer, Map())
+  edit one = claims.get_or_insert(id, Claim { valuations: [] })
+  one.is_medical_only = marks.is_medical_only
+  one.accident_id = marks.accident
+}
+
 shared type Desk { is_open: Bool = true, received: List<Revision> = [] }
 
 Desk is PolicySystems {
@@ -65,6 +82,15 @@ Desk is PolicySystems {
 
 with LedgerStore = MemoryStore.new(), ClaimSystem = ClaimFile {}, PolicySystems = Desk {}
 
+const plan = SplitPlan {
+  split_point: 20,
+  claim_limit: 500,
+  expected_primary: 40,
+  excess_credibility: 0.25,
+  maximum_modifier: 2,
+}
+
+// Acme's triggers have no plan, all of Cole's have one, and Bolt has some of each.
 fn trigger_for(employer: Employer, id: Id, when: When) -> Trigger {
   rating = Rating {
     employer: employer.name,
@@ -72,21 +98,30 @@ fn trigger_for(employer: Employer, id: Id, when: When) -> Trigger {
     window: Window { first_day: day("2026-08-01"), last_day: day("2026-12-31") },
     expected_losses: 100,
     credibility: 1,
+    plan: if employer is :cole or (employer is :bolt and id is :a | :c) { plan } else { none },
   }
 
   event: Event = if id is :a | :b { :claim_closed(id.name) } else { :recovery_received(id.name) }
   Trigger { id: id.name, rating, event, date: day(when.date) }
 }
 
-// What a revision should say. With the rating above, each cent of losses is 0.01 of the modifier.
-data Expected { trigger: Trigger, number: Int, losses: Int, is_retroactive: Bool, from: Date }
+// What a revision should say. With no plan, each cent of losses is 0.01 of the modifier.
+data Expected {
+  trigger: Trigger,
+  number: Int,
+  losses: Int,
+  rated: (Int, SplitFigures?),
+  is_retroactive: Bool,
+  from: Date,
+}
 
 fn summary(revision: Revision) -> Expected {
-  expect revision.modifier.units == revision.losses
+  expect revision.trigger.rating.plan is not none or revision.modifier.units == revision.losses
   Expected {
     trigger: revision.trigger,
     number: revision.number,
     losses: revision.losses,
+    rated: (revision.modifier.units, revision.split),
     is_retroactive: revision.is_retroactive,
     from: revision.applies_from,
   }
@@ -98,6 +133,7 @@ type Model {
   entries: List<Entry> = [],
   incurred: Map<(Employer, Id), Int> = Map(),
   recovered: Map<(Employer, Id), Int> = Map(),
+  marks: Map<(Employer, Id), Marks> = Map(),
   left_out: Map<Employer, List<Id>> = Map(),
   is_desk_open: Bool = true,
   sent: List<Expected> = [],
@@ -130,14 +166,18 @@ fn Model.run(edit self, at: Int) -> Answer {
   listed = Id.all.filter(each => not (@left_out.get(employer) else []).has(each))
   if not listed.has(id) { return :waiting_for(id) }
 
-  losses = listed.sum(each => {
-    max((@incurred.get((employer, each)) else 0) - (@recovered.get((employer, each)) else 0), 0)
+  claims = listed.map(each => {
+    key = (employer, each)
+    net = max((@incurred.get(key) else 0) - (@recovered.get(key) else 0), 0)
+    marks = @marks.get(key) else Marks.plain
+    PlainClaim { net, is_medical_only: marks.is_medical_only, accident: marks.accident }
   })
 
   expected = Expected {
     trigger: trigger_for(employer, id, when),
     number: 1 + @entries.count(entry => entry.employer == employer and entry.made is not none),
-    losses,
+    losses: claims.sum(each => each.net),
+    rated: rate_plainly(claims, trigger_for(employer, id, when).rating),
     is_retroactive: when is :first_day | :last_day,
     from: day(if when is :day_after | :far_ahead { when.date } else { "2026-07-01" }),
   }
@@ -192,6 +232,10 @@ fn take_step(edit model: Model, step: Step) {
     :recover(employer, id, amount) => {
       ClaimSystem.recover(employer.name, id.name, amount)
       model.recovered.get_or_insert((employer, id), 0) += amount
+    }
+    :mark(employer, id, marks) => {
+      ClaimSystem.mark(employer.name, id.name, marks)
+      model.marks[(employer, id)] = marks
     }
     :list_all_but(employer, ids) => {
       ClaimSystem.left_out[employer.name] = ids
