@@ -1,7 +1,7 @@
-// Runs a large book of small employers, and then one very large employer, through the package.
+// Runs a large book of small employers, and then very large employers, through the package.
 
 import json
-import rerate { Claim, ClaimId, Ledger, Rating, Revision, Trigger, Valuation, Window }
+import rerate { Claim, ClaimId, Ledger, Rating, Revision, SplitPlan, Trigger, Valuation, Window }
 import rerate { ClaimSystem, LedgerStore, MemoryStore, PolicySystems }
 import time { Date }
 
@@ -16,11 +16,21 @@ AcceptAll is PolicySystems {
   fn send(self, _revision: Revision) -> PolicySystems.send { :accepted }
 }
 
-// Each claim nets $900, which is just what's expected, so every modifier should be 1.00.
-fn check_book(employers: Size, triggers_each: Size, claims_each: Size) {
+// Each claim nets $900, which is just what's expected, so every modifier should be 1.00. Under the
+// plan, an accident's five claims count for $200 of primary and $800 of excess, also as expected.
+fn check_book(employers: Size, triggers_each: Size, claims_each: Size, has_plan: Bool) {
   date = Date { year: 2026, month: 7, day: 1 }
   one = Claim { valuations: [Valuation { date, incurred: 1_000_00 }], recoveries: [100_00] }
-  claims = Map.of_pairs(List.filled_by(claims_each, n => ("C-{n}", one)))
+  claims = Map.of_pairs(
+    List.filled_by(claims_each, n => ("C-{n}", Claim { ..one, accident_id: "A-{n / 5}" }))
+  )
+  plan = SplitPlan {
+    split_point: 100_00,
+    claim_limit: 500_00,
+    expected_primary: 40_00 * claims_each,
+    excess_credibility: 1,
+  }
+
   started = Clock.monotonic()
 
   with LedgerStore = MemoryStore.new(),
@@ -31,8 +41,9 @@ fn check_book(employers: Size, triggers_each: Size, claims_each: Size) {
         employer: "E-{employer}",
         effective_date: date,
         window: Window { first_day: date, last_day: date },
-        expected_losses: 900_00 * claims_each,
+        expected_losses: (if has_plan { 200_00 } else { 900_00 }) * claims_each,
         credibility: 1,
+        plan: if has_plan { plan } else { none },
       }
 
       for n in 0..triggers_each {
@@ -53,10 +64,14 @@ fn check_book(employers: Size, triggers_each: Size, claims_each: Size) {
     if json.try_decode<Ledger>(json.encode(ledger)) != ledger { panic("its JSON didn't read back") }
   }
 
-  Console.print("{employers} × {triggers_each} triggers took {Clock.monotonic() - started}")
+  book = "{employers} × {triggers_each} triggers, {claims_each} claims, plan {has_plan}"
+  Console.print("{book}: took {Clock.monotonic() - started}")
 }
 
 fn main() {
-  check_book(employers: 50_000, triggers_each: 3, claims_each: 10)
-  check_book(employers: 1, triggers_each: 1_000, claims_each: 5_000)
+  for has_plan in [false, true] {
+    check_book(employers: 50_000, triggers_each: 3, claims_each: 10, has_plan: has_plan)
+    check_book(employers: 1, triggers_each: 1_000, claims_each: 5_000, has_plan: has_plan)
+    check_book(employers: 1, triggers_each: 1, claims_each: 1_000_000, has_plan: has_plan)
+  }
 }

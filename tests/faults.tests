@@ -2,9 +2,10 @@
 
 import json
 import rerate { ClaimSystem, Ledger, LedgerStore, PolicySystems, Rating, Revision, Trigger }
+import rerate { SplitPlan }
 import sim
 import tasks
-import ../samples { closing, one_claim }
+import ../samples { acme_plan, closing, one_claim, rating_of }
 
 // Keeps each ledger as a version and its JSON, as a database table would.
 shared type TableStore { rows: Map<Text, (Int, Text)> = Map() }
@@ -177,6 +178,20 @@ test "whatever fails while a claim is missing, its triggers get one revision onc
   expect rerate.run_pending().all(outcome => outcome is :revised(_))
   expect_one_revision_each(two_triggers())
   expect PolicySystems.received.all(revision => revision.losses > 0)
+}
+
+test "whatever fails under a plan, every send of a revision has the same figures" {
+  plan = SplitPlan { ..acme_plan, split_point: 2_000_00, expected_primary: 4_000_00 }
+  rating = Rating { ..rating_of("acme"), plan }
+  triggers = two_triggers().map(trigger => Trigger { ..trigger, rating })
+  for trigger in triggers { rerate.record(trigger) }
+  simulate(() => sim.with_crashes(() => {
+    _ = tasks.map_index(2, _ => rerate.run_pending() catch _ { [] })
+  }))
+
+  expect rerate.run_pending().all(outcome => outcome is :revised(_))
+  expect_one_revision_each(triggers)
+  expect PolicySystems.received.all(sent => sent.split?.excess == sent.losses - 2_000_00)
 }
 
 test "a worker that loses many races in a row still finishes" {
