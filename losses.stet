@@ -70,3 +70,25 @@ spec fn is_latest(valuations: [Valuation], at: Int) -> Bool {
     if i <= at { other.date <= valuations[at].date } else { other.date < valuations[at].date }
   }
 }
+
+// Both list the same claims in the same order, with the same marks. In the first, no claim's latest
+// valuation is higher, and none has less recovered.
+pub spec fn are_no_worse(lower: Map<ClaimId, Claim>, higher: Map<ClaimId, Claim>) -> Bool {
+  lower.keys() == higher.keys() and every id, one in lower {
+    higher.get(id) is some(other)
+      and one.is_medical_only == other.is_medical_only
+      and one.accident_id == other.accident_id
+      and one.latest_incurred() <= other.latest_incurred()
+      and one.recoveries.sum() >= other.recoveries.sum()
+  }
+}
+
+pub proof fn better_claims_have_lower_losses(
+  lower: Map<ClaimId, Claim>,
+  higher: Map<ClaimId, Claim>,
+) {
+  require are_no_worse(lower, higher)
+
+  claim every at, one in lower.values() { one.net_loss() <= higher.values()[at].net_loss() }
+  claim lower.values().sum(each => each.net_loss()) <= higher.values().sum(each => each.net_loss())
+}

@@ -3,9 +3,13 @@
 import json { Json }
 import time { Date }
 import ./counting { Counted, count_losses }
-import ./losses { Cents, Claim, ClaimId, total_losses }
+import ./counting { better_claims_count_for_less, counted_total, primary_total }
+import ./losses {
+  Cents, Claim, ClaimId, are_no_worse, better_claims_have_lower_losses, total_losses,
+}
 import ./modifier { Credibility, ExpectedLosses, Modifier, modifier_for, rounded_hundredths }
 import ./split_plan { PlanModifier, SplitPlan, modifier_under, suits }
+import ./split_plan { is_up_to_maximum, less_counted_is_never_rated_higher, split_hundredths }
 
 pub type EmployerId = Text where not it.is_empty(), "can't be blank"
 pub type TriggerId = Text where not it.is_empty(), "can't be blank"
@@ -111,6 +115,7 @@ pub type Revision {
   },
     "its modifier doesn't follow from its split figures and rating"
   claim @modifier >= 0
+  claim if @trigger.rating.plan?.maximum_modifier is some(maximum) { @modifier <= maximum }
 
 pub Revision is Json
 
@@ -123,7 +128,13 @@ pub fn revise(trigger: Trigger, claims: Map<ClaimId, Claim>, number: RevisionNum
   }
 
   claim (result is not none)
-    == (total_losses(claims) is some(total) and trigger.rating.rate(claims, total) is not none)
+    == (total_losses(claims) is some(total)
+      and if trigger.rating.plan is some(plan) {
+        plan.maximum_modifier is not none
+          or hundredths_under(plan, trigger.rating, claims) <= Int.max_value()
+      } else {
+        modifier_for(total, trigger.rating.expected_losses, trigger.rating.credibility) is not none
+      })
 
   rating = trigger.rating
   losses = try total_losses(claims)
@@ -152,14 +163,57 @@ fn Rating.rate(self, claims: Map<ClaimId, Claim>, losses: Cents) -> (Modifier, S
 
 fn Window.has(self, date: Date) -> Bool { @first_day <= date <= @last_day }
 
-// These claims include the one that its trigger is about. Its losses are theirs, and its modifier
-// is the one for those losses.
+// These claims include the one that its trigger is about. Its losses and any split figures are
+// theirs, and its modifier is the one for those.
 pub spec fn Revision.is_based_on(self, claims: Map<ClaimId, Claim>) -> Bool {
   rating = @trigger.rating
   claims.has(@trigger.event.claim_id())
     and @losses == claims.values().sum(each => each.net_loss())
-    and if rating.plan is none {
+    and if rating.plan is some(plan) {
+      @split is some(split)
+        and split.primary == primary_total(claims, plan)
+        and split.primary + split.excess == counted_total(claims, plan)
+        and is_up_to_maximum(
+          @modifier,
+          split.is_lowered_by_maximum,
+          hundredths_under(plan, rating, claims),
+          plan,
+        )
+    } else {
       @modifier.units
         == rounded_hundredths(@losses, rating.expected_losses, rating.credibility.units)
     }
+}
+
+// The modifier for these claims, before any maximum.
+spec fn hundredths_under(plan: SplitPlan, rating: Rating, claims: Map<ClaimId, Claim>) -> Int {
+  primary = primary_total(claims, plan)
+  excess = counted_total(claims, plan) - primary
+  split_hundredths(plan, primary, excess, rating.expected_losses, rating.credibility.units)
+}
+
+// With or without a plan, a lower valuation or a further recovery never costs the employer more.
+pub proof fn better_claims_never_raise_the_modifier(
+  trigger: Trigger,
+  lower: Map<ClaimId, Claim>,
+  higher: Map<ClaimId, Claim>,
+  numbers: (RevisionNumber, RevisionNumber),
+) {
+  require are_no_worse(lower, higher), lower.has(trigger.event.claim_id())
+
+  claim if revise(trigger, higher, numbers.0) is some(before) {
+    revise(trigger, lower, numbers.1) is some(after) and after.modifier <= before.modifier
+  }
+
+  better_claims_have_lower_losses(lower, higher)
+  if trigger.rating.plan is some(plan) {
+    better_claims_count_for_less(lower, higher, plan)
+    less_counted_is_never_rated_higher(
+      plan,
+      (primary_total(lower, plan), counted_total(lower, plan) - primary_total(lower, plan)),
+      (primary_total(higher, plan), counted_total(higher, plan) - primary_total(higher, plan)),
+      trigger.rating.expected_losses,
+      trigger.rating.credibility,
+    )
+  }
 }

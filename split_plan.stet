@@ -56,6 +56,20 @@ pub fn modifier_under(
 ) -> PlanModifier? {
   require suits(plan, expected, credibility)
 
+  spec exact = split_hundredths(plan, primary, excess, expected, credibility.units)
+
+  claim if result is some(found) {
+    is_up_to_maximum(found.modifier, found.is_lowered_by_maximum, exact, plan)
+      and found.modifier >= 0
+  } else {
+    plan.maximum_modifier is none and exact > Int.max_value()
+  }
+
+  // Doing better than expected in both parts never costs a surcharge.
+  claim if primary <= plan.expected_primary and excess <= expected - plan.expected_primary {
+    result is some(found) and found.modifier <= 1
+  }
+
   blended = blend(primary, plan.expected_primary, credibility)
     + blend(excess, expected - plan.expected_primary, plan.excess_credibility)
   divisor = 100 * i128(expected)
@@ -71,4 +85,46 @@ pub fn modifier_under(
 fn blend(actual: Cents, expected: Cents, credibility: Credibility) -> i128 {
   weight = i128(credibility.units)
   weight * actual + (10_000 - weight) * expected
+}
+
+// The same formula as 1 + (Z × (P − expected primary) + W × (X − expected excess)) / expected, with
+// Z in ten-thousandths.
+pub spec fn split_hundredths(
+  plan: SplitPlan,
+  primary: Int,
+  excess: Int,
+  expected: ExpectedLosses,
+  weight: Int,
+) -> Int {
+  surplus = weight * (primary - plan.expected_primary)
+    + plan.excess_credibility.units * (excess - (expected - plan.expected_primary))
+  100 + (surplus + 50 * expected).floor_div(100 * expected)
+}
+
+// The modifier is the lower of `exact` and any maximum, and is marked just if that changed it.
+pub spec fn is_up_to_maximum(
+  modifier: Modifier,
+  is_lowered: Bool,
+  exact: Int,
+  plan: SplitPlan,
+) -> Bool {
+  modifier.units
+      == (if plan.maximum_modifier is some(maximum) { min(exact, maximum.units) } else { exact })
+    and is_lowered == (modifier.units < exact)
+}
+
+// When an accident's primary losses fall, its excess may rise by as much. That never costs more,
+// but only because the excess credibility is no higher than the rating's.
+pub proof fn less_counted_is_never_rated_higher(
+  plan: SplitPlan,
+  lower: (Int, Int),
+  higher: (Int, Int),
+  expected: ExpectedLosses,
+  credibility: Credibility,
+) {
+  require suits(plan, expected, credibility)
+  require lower.0 <= higher.0, lower.0 + lower.1 <= higher.0 + higher.1
+
+  claim split_hundredths(plan, lower.0, lower.1, expected, credibility.units)
+    <= split_hundredths(plan, higher.0, higher.1, expected, credibility.units)
 }
