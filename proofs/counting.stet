@@ -71,35 +71,11 @@ proof fn same_accidents(a: [Share], b: [Share]) {
   if a.size > 0 { same_accidents(a[..a.size - 1], b[..b.size - 1]) }
 }
 
-proof fn accident_sum_grows(a: [Share], b: [Share], accident: Accident) {
-  require line_up(a, b)
-  require every at, share in a { share.accident != accident or share.amount <= b[at].amount }
-
-  claim 0 <= accident_sum(a, accident) <= accident_sum(b, accident)
-
-  if a.size > 0 {
-    accident_sum_grows(a[..a.size - 1], b[..b.size - 1], accident)
-  }
-}
-
 proof fn limited_sum_grows(a: [Share], b: [Share], a_limit: Int, b_limit: Int) {
   require line_up(a, b), a_limit <= b_limit
   require every at, share in a { share.amount <= b[at].amount }
 
   claim limited_sum(a, a_limit) <= limited_sum(b, b_limit)
-
-  same_accidents(a, b)
-  prove every accident in accidents_in(a) {
-    accident_sum(a, accident) <= accident_sum(b, accident)
-  } by {
-    accident_sum_grows(a, b, accident)
-  }
-
-  sum_le(
-    accidents_in(a),
-    accident => min(accident_sum(a, accident), a_limit),
-    accident => min(accident_sum(b, accident), b_limit),
-  )
 }
 
 proof fn one_accident_is_limited(a: [Share], b: [Share], changed: Accident, limit: Int) {
@@ -110,13 +86,7 @@ proof fn one_accident_is_limited(a: [Share], b: [Share], changed: Accident, limi
 
   spec accidents = accidents_in(a)
   same_accidents(a, b)
-  prove every accident in accidents {
-    if accident != changed { accident_sum(a, accident) <= accident_sum(b, accident) }
-  } by {
-    accident_sum_grows(a, b, accident)
-  }
 
-  prove accident_sum(b, changed) >= 0
   sum_le_but_one(
     accidents,
     changed,
