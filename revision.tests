@@ -88,6 +88,12 @@ test "a plan's figures agree with a plain version" (
     == rate_plainly(plain, terms.trigger().rating)
 }
 
+test "the order of the claims doesn't matter" (own: Sample, others: List<Sample>, terms: Terms) {
+  claims = ([own] + others).map(each => each.as_claim())
+  expect revise(terms.trigger(), listed(claims), 1)
+    == revise(terms.trigger(), listed(claims.reversed()), 1)
+}
+
 test "a lower valuation or a further recovery never raises the modifier" (
   own: Sample,
   others: List<Sample>,
