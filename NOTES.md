@@ -1,7 +1,7 @@
 # Notes
 
 ## Open questions
-None.
+1. **Is it enough that older programs build unless they depend on a record's exact shape?** `Claim`, `Rating` and `Revision` had to gain fields, and a rating now has to suit its plan. So a pattern that lists every old field needs a `..`, and a program that proves its guards can't release `Rating { ..rating, credibility }` for an unknown rating. README.md says how to mend each. The alternative is a second set of types and ports for plans.
 
 ## Rules that must always hold
 1. An employer's losses are the sum, in cents, of each claim's latest incurred amount minus its recoveries. A claim never counts for less than zero, so a large recovery on one can't cancel another.

@@ -59,9 +59,39 @@ It prints `0.80 from 2026-07-01`. demo/main.stet adds a retry and a trigger that
 
 Each fails with a `Problem`, and is safe to repeat, even from several workers at once. If your task is canceled or reaches its own deadline, the problem is `canceled`, and the work may or may not have been saved.
 
-The modifier is `(Z × losses + (1 − Z) × expected) / expected`, rounded half up to two places, where Z is the rating's credibility. There's no split into primary and excess losses, and no cap. You give the window's first and last day with each rating, and both count as inside it. No revision applies before its rating's effective date.
+Without a split plan, the modifier is `(Z × losses + (1 − Z) × expected) / expected`, rounded half up to two places, where Z is the rating's credibility. You give the window's first and last day with each rating, and both count as inside it. No revision applies before its rating's effective date.
 
 A rerate uses the current valuations, however late it runs. So a retroactive revision also backdates what changed after the window closed.
+
+### Split plans
+A rating's optional `plan` limits large losses, and weighs how often they happen above their size.
+
+```
+plan = SplitPlan {
+  split_point: 15_000_00,
+  claim_limit: 200_000_00,
+  expected_primary: 20_000_00,  // The rest of the rating's expected losses is the expected excess.
+  excess_credibility: 0.1,
+  maximum_modifier: 1.50,  // Leave this out for no maximum.
+}
+split_rating = Rating { ..rating, plan }
+```
+
+Your claim system may set a `Claim`'s `is_medical_only` and `accident_id`, which only a plan looks at. Accident ids are compared exactly, and a claim with none or an empty one is an accident by itself. Losses are counted in this order:
+1. Each claim's net loss is cut to the claim limit.
+2. The part up to the split point is primary, and the rest is excess.
+3. For a medical-only claim, each part counts at 30%, rounded down to a cent.
+4. One accident's claims count for at most twice the claim limit. Their primary losses above twice the split point become excess.
+
+With P and X as the primary and excess totals, and W as the excess credibility, the modifier is `(Z × P + (1 − Z) × expected primary + W × X + (1 − W) × expected excess) / expected`, rounded once, half up, to two places. If that's above the maximum, it's the maximum.
+
+A revision's `losses` are still the whole sum. Its `split` has `primary`, `excess`, `left_out` and `is_lowered_by_maximum`, and is none without a plan. So under a plan, lower total losses may come with a higher modifier, if they're spread over more claims.
+
+**If you used the package before it had plans:**
+- Your ledgers still read, and one with no plans is written as before.
+- Upgrade every worker that shares the store before you record a plan. An older one ignores a pending trigger's plan, rates it on its whole losses and saves it without the plan.
+- `Claim`, `Rating` and `Revision` have new fields, so a pattern that lists all of the old ones needs a `..`.
+- Lowering a rating's expected losses or credibility below its plan's panics. So under `must only panic explicitly`, a release asks about `Rating { ..rating, credibility }`. Add `plan: none` there, and put any plan back by `with_plan`.
 
 ### Outside input
 Building a value that's out of range or blank panics. So pass outside input through these, which return none instead.
@@ -73,6 +103,9 @@ Building a value that's out of range or blank panics. So pass outside input thro
 | A credibility | `Credibility.read("0.4")` or `Credibility.of_units(4000)` | 0 to 1, with up to four places |
 | A date | `Date.parse("2026-07-01")` or `Date.of(year, month, day)` | A day that exists, in the years 0 to 9999 |
 | A window | `Window.of(first_day, last_day)` | A last day that isn't before the first |
+| A maximum modifier | `Modifier.read("1.50")` | A number with up to two places |
+| A plan | `SplitPlan.of(split_point, claim_limit, expected_primary, excess_credibility, maximum_modifier)` | A split point of 1 or more, a claim limit that's no lower, expected primary losses of 0 or more, and a maximum of 1.00 or more, or none |
+| A rating with a plan | `rating.with_plan(plan)` | A plan whose expected primary losses and excess credibility aren't above the rating's expected losses and credibility |
 | An id | `EmployerId.of(text)` or `TriggerId.of(text)` | Any text that isn't empty |
 
 ## What you provide
@@ -94,10 +127,14 @@ These hold for every input, as long as memory lasts and nothing is canceled.
 
 **The amounts and dates**
 - The losses are the sum of each claim's latest incurred amount minus its recoveries, and never less than zero for a claim. They're refused only if they don't fit in 64 bits.
-- A revision's modifier follows from its losses and rating by the formula. It's never negative, and lower losses never raise it.
+- Without a plan, a revision's modifier follows from its losses and rating by the first formula, and lower losses never raise it.
+- Under a plan, a new revision's primary and excess losses are those that the four steps give for its claims. They and the amount left out are never negative, and add up to its losses. Its modifier follows from them by the second formula, is never above the maximum, and is marked as lowered just when the maximum changed it.
+- Under a plan, a claim counts for at most the claim limit. However large one accident's claims grow, they add at most twice that to what counts, and at most twice the split point to the primary losses.
+- With or without a plan, a lower valuation or a further recovery never raises the modifier, if the same claims are listed in the same order with the same marks.
+- A modifier is never negative. It's refused only if it's too large to hold, and there's no maximum.
 - A revision is retroactive exactly when its trigger's date is within the window. It then applies from the effective date, and otherwise from the trigger's date, but never before the effective date.
 - A ledger holds at most one revision for a trigger, and no two of its revisions share a number.
-- `Window.of` and `Credibility.of_units` accept just the valid values. They and `Credibility.read` never panic.
+- `Window.of`, `Credibility.of_units`, `SplitPlan.of` and `Rating.with_plan` accept just the valid values. They and `Credibility.read` never panic.
 - A ledger reads back from its JSON unchanged.
 
 **One call, whatever your providers answer**
@@ -120,8 +157,9 @@ The model starts from an empty ledger, and assumes that your providers do what's
 - Those four rules on the real code, and that each trigger does get its revision once the systems are back and its claim is listed. Simulations try races, lost replies and crashes with up to two employers and five triggers. Generated steps for three employers are compared with a plain model.
 - That `Handler.run` calls the handler's saved function and returns its answer, since a proof can't follow that call. So that a `:revised` outcome of `run_pending` is for the right trigger is only tested.
 - That a cancel or your own deadline is reported as `canceled`, and a slow system as down. A test stops the work during each call in turn.
-- Which texts `Credibility.read` accepts, and that a ledger's JSON keeps its present field names.
+- That the order of the claims doesn't change a plan's figures. Generated claims and plans are also compared with a plain version.
+- Which texts `Credibility.read` and `Modifier.read` accept, and that a ledger's JSON keeps its present field names.
 
 ## What's checked at run time
-- A ledger that's read from JSON is refused if it breaks a rule on dates, modifiers, revision numbers or one revision for each trigger. The order of its keys doesn't matter. A ledger doesn't keep the claims, so wrong losses with a modifier to match aren't noticed, even if they were added up without the trigger's claim. Nor is a lost `unsent` key, which makes an unsent revision look sent. Your store can catch that by comparing `ledger.version()` with the version that it stored.
+- A ledger that's read from JSON is refused if it breaks a rule on dates, modifiers, revision numbers or one revision for each trigger. So is one with a plan that's out of range, or with split figures that don't add up, don't give their modifier, or are missing under a plan or present without one. The order of its keys doesn't matter. A ledger doesn't keep the claims, so wrong losses or figures with a modifier to match aren't noticed, even if they were added up without the trigger's claim. Nor is a lost `unsent` key, which makes an unsent revision look sent. Your store can catch that by comparing `ledger.version()` with the version that it stored.
 - A call fails with `wrong_ledger` if the store returns another employer's ledger, or one that's no newer after a save.
