@@ -1,7 +1,7 @@
 # Notes
 
 ## Open questions
-1. **Is it enough that older programs build unless they depend on a record's exact shape?** `Claim`, `Rating` and `Revision` had to gain fields, and a rating now has to suit its plan. So a pattern that lists every old field needs a `..`, and a program that proves its guards can't release `Rating { ..rating, credibility }` for an unknown rating. README.md says how to mend each. The alternative is a second set of types and ports for plans.
+1. **Is it right to refuse to withdraw a trigger whose revision is made but unsent?** It's still pending, and the ticket lets staff withdraw a pending trigger. But the policy systems may have its revision already, if their answer was lost, or another worker may be sending it. So a withdrawal couldn't promise that nothing is sent for it (rule 15), and freeing its number could have two revisions share one (rule 8). It fails with `already_revised`, the revision goes out, and staff record a correction. To do better, the policy systems would need a way to take a revision back.
 
 ## Rules that must always hold
 1. An employer's losses are the sum, in cents, of each claim's latest incurred amount minus its recoveries. A claim never counts for less than zero, so a large recovery on one can't cancel another.
@@ -9,24 +9,30 @@
 3. No revision applies before its rating's effective date. If a trigger is outside the window and earlier than that, its revision applies from the effective date, and isn't marked retroactive.
 4. A trigger produces at most one revision, however often its handler is retried, even after a crash or by several workers at once.
 5. Without a split plan, lower losses never give a higher modifier. With or without one, and with all else equal, a lower valuation or a further recovery on a claim never raises the modifier.
-6. A recorded trigger is never lost. It stays pending until the policy systems have accepted its revision.
+6. A recorded trigger is never lost. It stays pending until the policy systems have accepted its revision, or staff withdraw it. The ledger keeps it either way.
 7. A revision made from older valuations never replaces one made from newer ones.
 8. Every revision's modifier follows from its rating and its losses, or under a plan from its primary and excess losses, and no two of an employer's revisions share a number. That includes those that are read back from the store.
 9. An outage or a partial answer is never taken for an empty ledger, or for the whole list of pending triggers.
 10. No new revision is ever made from claims that lack its trigger's claim.
-11. A trigger that's waiting for its claim is never lost, and gets just one revision once the claim is listed.
+11. A trigger that's waiting for its claim is never lost, and gets just one revision once the claim is listed, unless staff withdraw it first.
 12. Under a plan, primary, excess and left out are never negative and add up to the losses. A revision has those figures exactly when its rating has a plan.
 13. Under a plan, no claim counts for more than the claim limit. No accident counts for more than twice that, or has more than twice the split point as primary.
 14. A rating with no plan is rated on its whole losses, whatever marks its claims have.
+15. Once a withdrawal has succeeded, that trigger is never pending again, and nothing is sent for it. So a trigger is never both withdrawn and revised, even in a ledger that's read back from the store.
+16. A withdrawal touches only the trigger that it names, and one that's refused changes nothing.
 
 ## Other rules
 - Of two valuations of a claim on one day, the later in the list counts.
 - A claim with no valuations counts as zero. A recovery can't be negative, so the claim system leaves out one that was reversed.
 - A trigger's id is unique among its employer's triggers. An event that affects several ratings needs a trigger for each, with different ids.
-- A trigger keeps the rating that it was recorded with, and can't be changed or withdrawn. To correct one, record another. Its rating's plan is one of its details.
-- A trigger whose claim is never listed stays pending.
+- A trigger keeps the rating that it was recorded with, and can't be changed. Its rating's plan is one of its details.
+- Nothing is withdrawn by itself. A trigger whose claim is never listed stays pending until staff withdraw it.
+- A withdrawal can't be undone, and uses up no revision number. The trigger's id stays taken: recording the same details again does nothing, and other details fail as a reused id.
+- Withdrawing a trigger, or running a withdrawn one, neither sends another trigger's unsent revision nor waits for it.
+- If a withdrawal races with a run, the first to save wins. Either the run fails as withdrawn, or the withdrawal is refused.
 - A revision that's already stored is sent and returned whatever the claim system now lists, even one that was made without its trigger's claim.
 - A stored revision is checked against the modifier's formula as it's read. So if the formula changes, the old one has to be kept for the revisions that were made with it.
+- After an upgrade, it's enough that an older program builds with the small changes that README.md gives.
 - A revision is sent even if the modifier is unchanged, since its date may differ from the last one's.
 - While one of an employer's revisions is unsent, no newer one is made. The next handler that has work to do for that employer sends it first. Other employers aren't held up.
 - A trigger whose losses or modifier are too large to hold fails with `too_large`, and stays pending. If its claim is missing too, it fails with `claim_missing`. A plan's maximum stands in for a modifier that's too large, but its limits don't help losses that are.
