@@ -1,4 +1,5 @@
-// What's remembered about one employer: its triggers, their revisions, and what has been sent.
+// What's remembered about one employer: its triggers, their revisions, and what has been sent or
+// withdrawn.
 
 import json { Json }
 import ./losses { Claim, ClaimId }
@@ -10,6 +11,7 @@ pub type Ledger {
   pub readonly triggers: Map<TriggerId, Trigger>,
   pub readonly revisions: Map<TriggerId, Revision>,
   pub readonly unsent: TriggerId?,
+  pub readonly withdrawn: Set<TriggerId> = Set(),
 }
   claim every id, trigger in @triggers { trigger.id == id and trigger.rating.employer == @employer }
 
@@ -22,7 +24,12 @@ pub type Ledger {
   claim are_numbered_once(@revisions), "two of its revisions have the same number"
   claim if @unsent is some(id) { @revisions.get(id)?.number == @revisions.size }
 
-pub Ledger is Json
+  // A withdrawn trigger is kept, and has no revision that could be sent.
+  claim every id in @withdrawn { @triggers.has(id) and not @revisions.has(id) },
+    "a withdrawn trigger is missing, or has a revision"
+
+// A ledger with nothing withdrawn is stored without that key.
+pub Ledger is Json { omits_defaults = true }
 
 pub fn Ledger.new(employer: EmployerId) -> Ledger {
   claim result.employer == employer and result.version() == 0
@@ -30,21 +37,24 @@ pub fn Ledger.new(employer: EmployerId) -> Ledger {
   Ledger { employer, triggers: Map(), revisions: Map(), unsent: none }
 }
 
-// Counts the changes so far. Recording a trigger, revising and marking as sent are one each.
+// Counts the changes so far. Recording, withdrawing, revising and marking as sent are one each.
 pub fn Ledger.version(self) -> Int {
   // The store takes version 0 to mean that it has no ledger.
   claim result >= 0
   claim (result == 0) == (@triggers.is_empty() and @revisions.is_empty())
 
-  @triggers.size + 2 * @revisions.size - (if @unsent is none { 0 } else { 1 })
+  @triggers.size + @withdrawn.size + 2 * @revisions.size - (if @unsent is none { 0 } else { 1 })
 }
 
-// Returns the triggers that have no revision yet, or an unsent one, in the order of recording.
+// Returns the triggers that are neither finished nor withdrawn, in the order of recording.
 pub fn Ledger.pending(self) -> List<Trigger> {
-  claim every id, trigger in @triggers { result.has(trigger) == not @is_finished(id) }
+  claim every id, trigger in @triggers {
+    result.has(trigger) == not (@is_finished(id) or @withdrawn.has(id))
+  }
+
   claim every trigger in result { @triggers.get(trigger.id) == trigger }
 
-  @triggers.values().filter(trigger => not @is_finished(trigger.id))
+  @triggers.values().filter(trigger => not (@is_finished(trigger.id) or @withdrawn.has(trigger.id)))
 }
 
 // Whether the policy systems have accepted this trigger's revision.
@@ -66,9 +76,18 @@ pub fn add_trigger(edit ledger: Ledger, trigger: Trigger) {
   ledger.triggers[trigger.id] = trigger
 }
 
+pub fn mark_withdrawn(edit ledger: Ledger, id: TriggerId) {
+  require ledger.triggers.has(id), not ledger.revisions.has(id), not ledger.withdrawn.has(id)
+
+  claim ledger.withdraws(old ledger, id)
+
+  ledger.withdrawn.add(id)
+}
+
 // Makes the trigger's revision from these claims. Returns false if the amounts are too large.
 pub fn add_revision(edit ledger: Ledger, id: TriggerId, claims: Map<ClaimId, Claim>) -> Bool {
   require ledger.triggers.has(id), not ledger.revisions.has(id), ledger.unsent is none
+  require not ledger.withdrawn.has(id)
   proved require claims.has(ledger.triggers[id].event.claim_id())
 
   claim result == (revise(ledger.triggers[id], claims, 1) is not none)
@@ -98,9 +117,10 @@ pub spec fn Ledger.follows(self, earlier: Ledger) -> Bool {
     and @version() == earlier.version() + 1
     and (every id, trigger in earlier.triggers { @triggers.get(id) == trigger })
     and (every id, revision in earlier.revisions { @revisions.get(id) == revision })
+    and (every id in earlier.withdrawn { @withdrawn.has(id) })
 }
 
-// These three say all that may change from one version of a ledger to the next.
+// These four say all that may change from one version of a ledger to the next.
 
 pub spec fn Ledger.adds_trigger(self, earlier: Ledger, trigger: Trigger) -> Bool {
   @follows(earlier)
@@ -108,6 +128,14 @@ pub spec fn Ledger.adds_trigger(self, earlier: Ledger, trigger: Trigger) -> Bool
     and @triggers.get(trigger.id) == trigger
     and identical(@revisions, earlier.revisions)
     and @unsent == earlier.unsent
+    and identical(@withdrawn, earlier.withdrawn)
+}
+
+pub spec fn Ledger.withdraws(self, earlier: Ledger, id: TriggerId) -> Bool {
+  @follows(earlier)
+    and identical(self, Ledger { ..earlier, withdrawn: @withdrawn })
+    and @withdrawn.has(id)
+    and every other in @withdrawn { earlier.withdrawn.has(other) == (other != id) }
 }
 
 pub spec fn Ledger.adds_revision(
@@ -118,6 +146,7 @@ pub spec fn Ledger.adds_revision(
 ) -> Bool {
   @follows(earlier)
     and identical(@triggers, earlier.triggers)
+    and identical(@withdrawn, earlier.withdrawn)
     and earlier.unsent is none
     and @unsent == id
     and (every other, _ in @revisions { earlier.revisions.has(other) == (other != id) })

@@ -20,6 +20,30 @@ test "a trigger is pending until its revision has been sent" {
   expect ledger.unsent_revision() is none
 }
 
+test "a withdrawn trigger is kept but isn't pending, and counts as a change" {
+  var ledger = busy_ledger()
+  mark_withdrawn(edit ledger, "T-3")
+  expect ledger.pending() == [closing("T-2")] and ledger.version() == 7
+  expect ledger.triggers["T-3"] == closing("T-3") and not ledger.is_finished("T-3")
+  expect ledger.unsent_revision() == busy_ledger().unsent_revision()
+}
+
+// Stores hold this key, so it's written out. If it were renamed, the trigger would be pending
+// again.
+test "a withdrawal is stored as one more key, and reads back" {
+  var ledger = busy_ledger()
+  mark_withdrawn(edit ledger, "T-3")
+  stored = json.encode(busy_ledger()).trim_suffix("}") + `,"withdrawn":["T-3"]}`
+  expect json.encode(ledger) == stored and json.decode<Ledger>(stored) == ledger
+}
+
+test "JSON is refused if it withdraws a trigger that's revised or unknown" {
+  var ledger = busy_ledger()
+  mark_withdrawn(edit ledger, "T-3")
+  wrong = each(`["T-1"]`, `["T-2"]`, `["T-3","T-9"]`, `[""]`)
+  expect json.try_decode<Ledger>(json.encode(ledger).replace(`["T-3"]`, wrong)) is none
+}
+
 test "a ledger reads back from its JSON" {
   expect json.decode<Ledger>(json.encode(busy_ledger())) == busy_ledger()
 }

@@ -37,7 +37,9 @@ pub MemoryStore is LedgerStore {
 
   fn pending(self) -> LedgerStore.pending {
     claim result is :found(listed) and every _, ledger in @ledgers {
-      every id, trigger in ledger.triggers { ledger.is_finished(id) or listed.has(trigger) }
+      every id, trigger in ledger.triggers {
+        ledger.is_finished(id) or ledger.withdrawn.has(id) or listed.has(trigger)
+      }
     }
 
     var triggers = List<Trigger>()

@@ -48,6 +48,7 @@ pub type Problem =
   | unknown_trigger
   | claim_missing(ClaimId)
   | too_large
+  | withdrawn
 
 Problem is Shown {
   fn text(self) -> Text {
@@ -61,6 +62,7 @@ Problem is Shown {
       :unknown_trigger => "that trigger hasn't been recorded"
       :claim_missing(id) => "claim {id} isn't among the rating's claims"
       :too_large => "the losses or the modifier are too large to hold"
+      :withdrawn => "that trigger was withdrawn"
     }
   }
 }
@@ -159,6 +161,7 @@ pub fn run(employer: EmployerId, id: TriggerId) -> Revision fails Problem
     match problem {
       :unknown_trigger => last LedgerStore.load(_) returned :missing
         or (last LedgerStore.load(_) returned :found(stored) and not stored.triggers.has(id))
+      :withdrawn => last LedgerStore.load(_) returned :found(stored) and stored.withdrawn.has(id)
       :claim_missing(missing) => last LedgerStore.load(_) returned :found(stored)
         and stored.triggers.get(id) is some(trigger)
         and not stored.revisions.has(id)
@@ -190,6 +193,7 @@ pub fn run(employer: EmployerId, id: TriggerId) -> Revision fails Problem
 
     ledger = load(employer, newer_than: seen_version)
     if not ledger.triggers.has(id) { fail Problem.unknown_trigger }
+    if ledger.withdrawn.has(id) { fail Problem.withdrawn }
     if ledger.is_finished(id) { return ledger.revisions[id] }
 
     // If another worker saved first, its work stands and this step's is dropped. So claims that
@@ -202,7 +206,9 @@ pub fn run(employer: EmployerId, id: TriggerId) -> Revision fails Problem
 // Sends the unsent revision, even if it's another trigger's, or else makes this trigger's. Returns
 // the ledger to save.
 fn next_step(ledger: Ledger, id: TriggerId) -> Ledger {
-  proved require ledger.triggers.has(id) and not ledger.is_finished(id)
+  proved require ledger.triggers.has(id)
+    and not ledger.is_finished(id)
+    and not ledger.withdrawn.has(id)
 
   claim if succeeds { result.follows(ledger) }
 

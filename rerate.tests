@@ -123,6 +123,16 @@ test "a trigger that wasn't recorded can't be run" {
   expect run("bolt", "T-1") fails :unknown_trigger
 }
 
+test "a trigger that's stored as withdrawn can't be run" {
+  var ledger = Ledger.new("acme")
+  add_trigger(edit ledger, closing("T-1"))
+  ledgers.mark_withdrawn(edit ledger, "T-1")
+  expect LedgerStore.save(ledger, 0) is :saved
+
+  expect run("acme", "T-1") fails :withdrawn
+  expect run_pending() == [] and ClaimSystem.current_claims never called
+}
+
 test "a handler does nothing until it's run, and can be run again" {
   record(closing("T-1"))
   runs.keeping(() => {
