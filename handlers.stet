@@ -27,7 +27,7 @@ fn Handler.new(trigger: Trigger) -> Handler {
 // Does what `run` does for this handler's trigger, and is as safe to repeat.
 pub fn Handler.run(self) -> Revision fails Problem uses tasks { @rerate() }
 
-// Returns a handler for each trigger whose revision hasn't been accepted yet. Call this and the
+// Returns a handler for each trigger that's neither finished nor withdrawn. Call this and the
 // handlers inside one `runs.keeping`, with the providers around that.
 pub fn pending_handlers() -> List<Handler> fails Problem
     uses LedgerStore, ClaimSystem, PolicySystems, tasks {
@@ -45,7 +45,8 @@ pub fn pending_handlers() -> List<Handler> fails Problem
 
 pub type Outcome = revised(Revision) | failed(Trigger, Problem)
 
-// Runs each pending handler once. One that fails stays pending, and doesn't stop the rest.
+// Runs each pending handler once. One that fails doesn't stop the rest, and stays pending unless
+// it has been withdrawn.
 pub fn run_pending() -> List<Outcome> fails Problem
     uses LedgerStore, ClaimSystem, PolicySystems, tasks {
   claim LedgerStore.pending called

@@ -8,7 +8,7 @@ part handlers, memory_store, ports
 
 import runs
 import tasks
-import ./ledger as ledgers { add_revision, add_trigger, mark_sent }
+import ./ledger as ledgers { add_revision, add_trigger, mark_sent, mark_withdrawn }
 import ./losses
 import ./modifier
 import ./revision as revisions { revise }
@@ -49,6 +49,8 @@ pub type Problem =
   | claim_missing(ClaimId)
   | too_large
   | withdrawn
+  | already_revised
+  | already_finished
 
 Problem is Shown {
   fn text(self) -> Text {
@@ -63,12 +65,14 @@ Problem is Shown {
       :claim_missing(id) => "claim {id} isn't among the rating's claims"
       :too_large => "the losses or the modifier are too large to hold"
       :withdrawn => "that trigger was withdrawn"
+      :already_revised => "that trigger's revision has been made, and may have been sent"
+      :already_finished => "that trigger's revision has been accepted by the policy systems"
     }
   }
 }
 
-// A call that's added later can't go round the claims of `record` and `run`.
-claim never uses LedgerStore.save except [record, run]
+// A call that's added later can't go round the claims of `record`, `withdraw` and `run`.
+claim never uses LedgerStore.save except [record, withdraw, run]
 claim never uses PolicySystems.send except [run]
 
 // Saves a trigger, so that its handler can run later. Recording the same one again does nothing, so
@@ -114,6 +118,25 @@ pub fn record(trigger: Trigger) fails Problem uses LedgerStore, tasks {
   }
 
   if ledger.triggers[trigger.id] != trigger { fail Problem.id_reused }
+}
+
+// Withdraws a trigger that has no revision yet, so that it never gets one. Withdrawing it again
+// does nothing, so a call that failed can be repeated.
+pub fn withdraw(employer: EmployerId, id: TriggerId) fails Problem uses LedgerStore, tasks {
+  var ledger = load(employer)
+  while not ledger.withdrawn.has(id) {
+    if not ledger.triggers.has(id) { fail Problem.unknown_trigger }
+    if ledger.is_finished(id) { fail Problem.already_finished }
+
+    // An unsent revision may have arrived with its answer lost, or be on its way from another
+    // worker.
+    if ledger.revisions.has(id) { fail Problem.already_revised }
+
+    var changed = copy ledger
+    mark_withdrawn(edit changed, id)
+    if save(changed, ledger) { return }
+    ledger = load(employer, newer_than: ledger.version())
+  }
 }
 
 // Rerates for one recorded trigger, and returns its revision once the policy systems have accepted
@@ -226,7 +249,7 @@ fn next_step(ledger: Ledger, id: TriggerId) -> Ledger {
   changed
 }
 
-// Returns all that's been recorded for an employer, including its revisions.
+// Returns all that's been recorded for an employer, including its revisions and withdrawals.
 pub fn ledger_of(employer: EmployerId) -> Ledger fails Problem uses LedgerStore, tasks {
   claim before LedgerStore.load(asked) { asked == employer }
   claim LedgerStore.load called

@@ -1,0 +1,203 @@
+// Withdraws triggers, with only what an importing program can see.
+
+import json
+import rerate { Claim, ClaimId, EmployerId, Ledger, Problem, Rating, Revision, Trigger }
+import rerate { ClaimSystem, LedgerStore, MemoryStore, PolicySystems }
+import runs
+import ../samples { claim_of, closing, day, listed, rating_of }
+
+shared type ClaimFile {
+  claims: Map<ClaimId, Claim> = listed([claim_of(35_000_00, [10_000_00]), claim_of(95_000_00)]),
+}
+
+ClaimFile is ClaimSystem {
+  fn current_claims(self, _rating: Rating) -> ClaimSystem.current_claims { :found(@claims) }
+}
+
+shared type Inbox { received: List<Revision> = [] }
+
+Inbox is PolicySystems {
+  fn send(edit self, revision: Revision) -> PolicySystems.send {
+    @received.push(revision)
+    :accepted
+  }
+}
+
+with LedgerStore = MemoryStore.new(), ClaimSystem = ClaimFile {}, PolicySystems = Inbox {}
+
+fn t1(employer: EmployerId = "acme") -> Trigger {
+  rating = Rating { ..rating_of(employer), expected_losses: 50_000_00, credibility: 0.4 }
+  Trigger { ..closing("T-1"), rating }
+}
+
+fn summary(revision: Revision) -> Text {
+  reach = if revision.is_retroactive { "back to" } else { "forward from" }
+  amounts = "{revision.losses} cents, {revision.modifier}"
+  "{revision.trigger.id} #{revision.number}: {amounts}, {reach} {revision.applies_from}"
+}
+
+fn acme() -> Ledger { rerate.ledger_of("acme") }
+
+test "a trigger with a mistyped claim is withdrawn, and stays so once that claim is listed" {
+  mistyped = Trigger { ..t1(), event: :claim_closed("C-11") }
+  rerate.record(mistyped)
+  expect rerate.run("acme", "T-1") fails :claim_missing("C-11")
+
+  rerate.withdraw("acme", "T-1")
+  expect rerate.run_pending() == []
+  expect rerate.run("acme", "T-1") fails :withdrawn
+
+  ClaimSystem.claims["C-11"] = claim_of(1_000_00)
+  expect rerate.run_pending() == []
+  expect rerate.run("acme", "T-1") fails :withdrawn
+  expect acme().withdrawn.keys() == ["T-1"] and acme().triggers["T-1"] == mistyped
+  expect PolicySystems.send never called
+}
+
+test "a trigger with a mistyped date is withdrawn, and its correction is revision 1" {
+  rerate.record(Trigger { ..t1(), date: day("2027-09-15") })
+  rerate.withdraw("acme", "T-1")
+  rerate.record(Trigger { ..t1(), id: "T-2" })
+
+  outcomes = rerate.run_pending()
+  expect outcomes == PolicySystems.received.map(rerate.Outcome.revised)
+  expect PolicySystems.received.map(summary) == ["T-2 #1: 12000000 cents, 1.56, back to 2026-07-01"]
+}
+
+test "withdrawing or recording a withdrawn trigger again changes nothing, and its id stays taken" {
+  rerate.record(t1())
+  rerate.withdraw("acme", "T-1")
+  before = acme()
+
+  expect rerate.withdraw("acme", "T-1") succeeds
+  expect rerate.record(t1()) succeeds
+  expect rerate.record(Trigger { ..t1(), date: day("2026-09-16") }) fails :id_reused
+  expect acme() == before and before.pending() == [] and LedgerStore.save.calls.size == 2
+}
+
+test "a finished or unknown trigger can't be withdrawn" {
+  rerate.record(t1())
+  revision = rerate.run("acme", "T-1")
+  before = acme()
+
+  expect rerate.withdraw("acme", "T-1") fails :already_finished
+  expect revision.number == 1 and rerate.run("acme", "T-1") == revision
+  expect rerate.withdraw("acme", "T-9") fails :unknown_trigger
+  expect rerate.withdraw("bolt", "T-1") fails :unknown_trigger
+  expect acme() == before and LedgerStore.load("bolt") is :missing
+}
+
+test "a handler that was fetched earlier fails as withdrawn, and another employer's runs" {
+  for employer in ["acme", "bolt"] { rerate.record(t1(employer)) }
+  runs.keeping(() => {
+    handlers = rerate.pending_handlers()
+    expect handlers.map(handler => handler.trigger) == [t1(), t1("bolt")]
+
+    rerate.withdraw("acme", "T-1")
+    expect handlers[0].run() fails :withdrawn
+    expect summary(handlers[1].run()) == "T-1 #1: 12000000 cents, 1.56, back to 2026-07-01"
+  })
+
+  expect PolicySystems.received.map(revision => revision.trigger) == [t1("bolt")]
+}
+
+type Outage {}
+
+Outage is ClaimSystem {
+  fn current_claims(self, _rating: Rating) -> ClaimSystem.current_claims { :down("closed") }
+}
+
+Outage is PolicySystems {
+  fn send(self, _revision: Revision) -> PolicySystems.send { :down("closed") }
+}
+
+test "a withdrawal needs the store, and nothing else" {
+  rerate.record(t1())
+  if each(false, true) {
+    LedgerStore.load.answer_next(each(:down("closed"), :timed_out, :cut_short(:missing)))
+  } else {
+    LedgerStore.save.answer_next(each(:down("disk full"), :timed_out, :malformed))
+  }
+
+  expect rerate.withdraw("acme", "T-1") fails :store_down(_)
+  expect acme().pending() == [t1()]
+
+  with ClaimSystem = Outage {}, PolicySystems = Outage {} { rerate.withdraw("acme", "T-1") }
+  expect acme().pending() == []
+}
+
+// What the package stored before it had withdrawals, byte for byte. T-1 is finished, and T-2 is
+// waiting for C-11.
+fn earlier_ledger() -> Text {
+  rating = `{"employer":"acme","effective_date":"2026-07-01","window":{"first_day":"2026-07-01",`
+    + `"last_day":"2026-12-31"},"expected_losses":5000000,"credibility":0.4000}`
+  first = `{"id":"T-1","rating":RATING,"event":{"claim_closed":"C-1"},"date":"2026-09-15"}`
+  second = `{"id":"T-2","rating":RATING,"event":{"claim_closed":"C-11"},"date":"2026-09-15"}`
+  stored = `{"employer":"acme","triggers":{"T-1":FIRST,"T-2":SECOND},"revisions":{"T-1":`
+    + `{"trigger":FIRST,"number":1,"losses":12000000,"modifier":1.56,"is_retroactive":true,`
+    + `"applies_from":"2026-07-01"}}}`
+  stored.replace("FIRST", first).replace("SECOND", second).replace("RATING", rating)
+}
+
+test "an earlier ledger takes a withdrawal, reads back, and goes on to revision 2" {
+  earlier = json.decode<Ledger>(earlier_ledger())
+  expect earlier.version() == 4 and json.encode(earlier) == earlier_ledger()
+  expect LedgerStore.save(earlier, 0) is :saved
+
+  rerate.withdraw("acme", "T-2")
+  read_back = json.decode<Ledger>(json.encode(acme()))
+  expect read_back == acme() and read_back.withdrawn.keys() == ["T-2"]
+
+  rerate.record(Trigger {
+    ..t1(),
+    id: "T-3",
+    event: :recovery_received("C-1"),
+    date: day("2027-02-01"),
+  })
+
+  expect summary(rerate.run("acme", "T-3"))
+    == "T-3 #2: 12000000 cents, 1.56, forward from 2027-02-01"
+}
+
+// Makes T-1's revision, and leaves it unknown whether the policy systems got it.
+fn leave_t1_unsent() {
+  rerate.record(t1())
+  PolicySystems.send.answer_next(each(:down("closed"), :timed_out))
+  expect rerate.run("acme", "T-1") fails :policy_systems_down(_)
+}
+
+test "a trigger whose revision may have been sent can't be withdrawn, and still finishes" {
+  leave_t1_unsent()
+  before = acme()
+  expect rerate.withdraw("acme", "T-1") fails :already_revised
+  expect acme() == before and before.pending() == [t1()]
+  expect rerate.run_pending() == [:revised(before.revisions["T-1"])]
+}
+
+test "a withdrawal leaves another trigger's unsent revision as it is" {
+  leave_t1_unsent()
+  rerate.record(Trigger { ..t1(), id: "T-2" })
+  before = acme()
+
+  rerate.withdraw("acme", "T-2")
+  expect rerate.run("acme", "T-2") fails :withdrawn
+  expect acme().unsent_revision() == before.revisions["T-1"] and PolicySystems.received == []
+  expect rerate.run_pending() == [:revised(before.revisions["T-1"])]
+}
+
+test "a withdrawal that's canceled, or meets a store that never moves on, says so" {
+  rerate.record(t1())
+  LedgerStore.save.answer_next(:canceled)
+  expect rerate.withdraw("acme", "T-1") fails :canceled
+
+  LedgerStore.save.answer_next(:conflict)
+  expect rerate.withdraw("acme", "T-1") fails :wrong_ledger
+}
+
+test "each new problem's message says why" {
+  expect "{Problem.withdrawn}" == "that trigger was withdrawn"
+  expect "{Problem.already_revised}"
+    == "that trigger's revision has been made, and may have been sent"
+  expect "{Problem.already_finished}"
+    == "that trigger's revision has been accepted by the policy systems"
+}
