@@ -101,7 +101,8 @@ Link is PolicySystems {
 // Makes each kind of call, and returns the first problem.
 fn do_a_days_work() -> Problem? {
   {
-    for id in ["T-1", "T-2"] { rerate.record(closing(id)) }
+    for id in ["T-1", "T-2", "T-3"] { rerate.record(closing(id)) }
+    rerate.withdraw("acme", "T-3")
     _ = rerate.ledger_of("acme")
     _ = rerate.run("acme", "T-1")
     for outcome in rerate.run_pending() {
@@ -114,8 +115,8 @@ fn do_a_days_work() -> Problem? {
   none
 }
 
-// That's 20 calls of a second each, and two fetches that take 2 s more.
-const days_work_seconds = 24
+// That's 24 calls of a second each, and two fetches that take 2 s more.
+const days_work_seconds = 28
 
 test "work that's stopped at any point says so, and can be finished afterward" {
   sim.set_max_delay(0ms)

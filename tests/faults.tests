@@ -213,3 +213,66 @@ test "of two triggers that race for one id, just one is recorded" {
   expect recorded[0] != recorded[1]
   expect rerate.ledger_of("acme").pending() == [rivals[if recorded[0] { 0 } else { 1 }]]
 }
+
+test "of a withdrawal and a run that race for one trigger, just one succeeds" {
+  rerate.record(closing("T-1"))
+  (is_withdrawn, is_revised) = simulate(
+    only: [],
+    () => tasks.all(
+      () => {
+        rerate.withdraw("acme", "T-1") catch :already_revised | :already_finished { return false }
+        true
+      },
+      () => {
+        _ = rerate.run("acme", "T-1") catch :withdrawn { return false }
+        true
+      },
+    ),
+  )
+
+  expect is_withdrawn != is_revised
+  expect_one_revision_each(if is_revised { [closing("T-1")] } else { [] })
+  expect rerate.run_pending() == []
+}
+
+test "withdrawals that race with each other, and with other triggers' work, are all kept" {
+  for id in ["T-1", "T-2", "T-3"] { rerate.record(closing(id)) }
+  _ = simulate(
+    only: [],
+    () => tasks.all(
+      () => tasks.map(["T-1", "T-2", "T-1"], id => rerate.withdraw("acme", id)),
+      () => tasks.map(["T-1", "T-4"], id => rerate.record(closing(id))),
+      () => rerate.run("acme", "T-3"),
+    ),
+  )
+
+  ledger = rerate.ledger_of("acme")
+  expect ledger.withdrawn.keys().sorted() == ["T-1", "T-2"] and ledger.pending() == [closing("T-4")]
+  expect_one_revision_each([closing("T-3")])
+}
+
+test "whatever fails, nothing is ever sent for a trigger whose withdrawal was confirmed" {
+  for trigger in two_triggers() { rerate.record(trigger) }
+  mistake = two_triggers()[each(0, 1)]
+  (is_confirmed, _) = simulate(
+    () => tasks.all(
+      () => {
+        rerate.withdraw("acme", mistake.id) catch _ { return false }
+        true
+      },
+      () => sim.with_crashes(() => {
+        _ = rerate.run_pending() catch _ { [] }
+      }),
+    )
+  )
+
+  // One that wasn't confirmed may still have been saved.
+  expect rerate.run_pending().all(outcome => outcome is :revised(_))
+  if is_confirmed or rerate.ledger_of("acme").withdrawn.has(mistake.id) {
+    expect_one_revision_each(two_triggers().filter(trigger => trigger != mistake))
+    expect rerate.withdraw("acme", mistake.id) succeeds
+  } else {
+    expect_one_revision_each(two_triggers())
+    expect rerate.withdraw("acme", mistake.id) fails :already_finished
+  }
+}

@@ -30,6 +30,7 @@ table Marks        | is_medical_only: Bool | accident: Str {
 
 type Step =
   | record(Employer, Id, When)
+  | withdraw(Employer, Id)
   | revalue(Employer, Id, Amount)
   | recover(Employer, Id, Amount)
   | mark(Employer, Id, Marks)
@@ -127,7 +128,14 @@ fn summary(revision: Revision) -> Expected {
   }
 }
 
-data Entry { employer: Employer, id: Id, when: When, made: Expected? = none, is_sent: Bool = false }
+data Entry {
+  employer: Employer,
+  id: Id,
+  when: When,
+  made: Expected? = none,
+  is_sent: Bool = false,
+  is_withdrawn: Bool = false,
+}
 
 type Model {
   entries: List<Entry> = [],
@@ -156,10 +164,11 @@ fn Model.flush(edit self, employer: Employer) -> Bool {
   true
 }
 
-type Answer = revised(Expected) | desk_closed | waiting_for(Id)
+type Answer = revised(Expected) | desk_closed | waiting_for(Id) | withdrawn
 
 fn Model.run(edit self, at: Int) -> Answer {
-  Entry { employer, id, when, made, is_sent } = copy @entries[at]
+  Entry { employer, id, when, made, is_sent, is_withdrawn } = copy @entries[at]
+  if is_withdrawn { return :withdrawn }
   if not is_sent and not @flush(employer) { return :desk_closed }
   if made is some(earlier) { return :revised(earlier) }
 
@@ -188,7 +197,7 @@ fn Model.run(edit self, at: Int) -> Answer {
 
 // Runs what's pending in the order that the store lists it, which the package doesn't choose.
 fn check_run_pending(edit model: Model) {
-  pending = model.entries.filter(entry => not entry.is_sent)
+  pending = model.entries.filter(entry => entry.is_pending())
   outcomes = rerate.run_pending()
   expect outcomes.size == pending.size
 
@@ -204,6 +213,7 @@ fn check_run_pending(edit model: Model) {
       :revised(made) => expect outcome is :revised(revision) and summary(revision) == made
       :desk_closed => expect outcome is :failed(_, :policy_systems_down(_))
       :waiting_for(id) => expect outcome == :failed(trigger, :claim_missing(id.name))
+      :withdrawn => panic("a withdrawn trigger isn't run")
     }
 
     reached.push(trigger)
@@ -213,6 +223,35 @@ fn check_run_pending(edit model: Model) {
 }
 
 fn Entry.trigger(self) -> Trigger { trigger_for(@employer, @id, @when) }
+
+fn Entry.is_pending(self) -> Bool { not @is_sent and not @is_withdrawn }
+
+fn check_withdraw(edit model: Model, employer: Employer, id: Id) {
+  at = model.find(employer, id) else {
+    expect rerate.withdraw(employer.name, id.name) fails :unknown_trigger
+    return
+  }
+
+  if model.entries[at].is_sent {
+    expect rerate.withdraw(employer.name, id.name) fails :already_finished
+  } else if model.entries[at].made is not none {
+    expect rerate.withdraw(employer.name, id.name) fails :already_revised
+  } else {
+    expect rerate.withdraw(employer.name, id.name) succeeds
+    model.entries[at].is_withdrawn = true
+  }
+}
+
+fn check_ledgers(model: Model) {
+  for employer in Employer.all {
+    ledger = rerate.ledger_of(employer.name)
+    own = model.entries.filter(entry => entry.employer == employer)
+    expect ledger.triggers.values() == own.map(entry => entry.trigger())
+    expect ledger.pending() == own.filter(entry => entry.is_pending()).map(entry => entry.trigger())
+    expect ledger.withdrawn
+      == Set.of(own.filter(entry => entry.is_withdrawn).map(entry => entry.trigger().id))
+  }
+}
 
 fn take_step(edit model: Model, step: Step) {
   match step {
@@ -225,6 +264,7 @@ fn take_step(edit model: Model, step: Step) {
         expect rerate.record(trigger) fails :id_reused
       }
     }
+    :withdraw(employer, id) => check_withdraw(edit model, employer, id)
     :revalue(employer, id, amount) => {
       ClaimSystem.revalue(employer.name, id.name, amount)
       model.incurred[(employer, id)] = amount
@@ -246,6 +286,7 @@ fn take_step(edit model: Model, step: Step) {
         :revised(made) => expect summary(rerate.run(employer.name, id.name)) == made
         :desk_closed => expect rerate.run(employer.name, id.name) fails :policy_systems_down(_)
         :waiting_for(_) => expect rerate.run(employer.name, id.name) fails :claim_missing(id.name)
+        :withdrawn => expect rerate.run(employer.name, id.name) fails :withdrawn
       }
     } else {
       expect rerate.run(employer.name, id.name) fails :unknown_trigger
@@ -263,11 +304,13 @@ test "the package agrees with plain lists, and finishes once all is up" (steps: 
   for step in steps {
     take_step(edit model, step)
     expect PolicySystems.received.map(summary) == model.sent
+    check_ledgers(model)
   }
 
   if not model.is_desk_open { take_step(edit model, :close_or_open_desk) }
   for employer in Employer.all { take_step(edit model, :list_all_but(employer, [])) }
   check_run_pending(edit model)
   expect PolicySystems.received.map(summary) == model.sent
-  expect model.sent.size == model.entries.size and rerate.run_pending() == []
+  expect model.sent.size == model.entries.count(entry => not entry.is_withdrawn)
+  expect rerate.run_pending() == []
 }
