@@ -42,6 +42,10 @@ pub MemoryStore is LedgerStore {
       }
     }
 
+    claim result is :found(listed) and every trigger in listed {
+      any _, ledger in @ledgers { ledger.pending().has(trigger) }
+    }
+
     var triggers = List<Trigger>()
     for _, ledger in @ledgers { triggers.append(ledger.pending()) }
     :found(triggers)

@@ -1,9 +1,9 @@
 // Proves the rules that span many calls and workers. This file is only here for its proofs.
 //
 // A World is one employer's part of the three ports, behaving as ports.stet asks. Its methods are
-// all that a worker can do to them, and what each requires is what `record` and `run` claim before
-// they make that call. The methods may come in any order, any number of times, so this covers any
-// number of workers, and any call that's late, lost, repeated or followed by a crash.
+// all that a worker can do to them, and what each requires is what `record`, `withdraw` and `run`
+// claim before they make that call. The methods may come in any order, any number of times, so this
+// covers any number of workers, and any call that's late, lost, repeated or followed by a crash.
 
 import json
 import ./ledger { Ledger }
@@ -53,6 +53,7 @@ pub type World {
 // The later ledger has lost nothing, and has reopened no trigger.
 spec fn keeps(later: Ledger, past: Ledger) -> Bool {
   (every id, trigger in past.triggers { later.triggers.get(id) == trigger })
+    and (every id in past.withdrawn { later.withdrawn.has(id) })
     and every id, revision in past.revisions {
       later.revisions.get(id) == revision and (past.unsent == id or later.unsent != id)
     }
@@ -67,6 +68,14 @@ pub fn World.new(employer: EmployerId) -> World {
 
 pub fn World.save_trigger(edit self, loaded: Size, changed: Ledger, trigger: Trigger) {
   proved require loaded < @history.size and changed.adds_trigger(@history[loaded], trigger)
+
+  if @history[loaded].version() != @stored.version() { return }
+  @stored = changed
+  @history.push(changed)
+}
+
+pub fn World.save_withdrawal(edit self, loaded: Size, changed: Ledger, id: TriggerId) {
+  proved require loaded < @history.size and changed.withdraws(@history[loaded], id)
 
   if @history[loaded].version() != @stored.version() { return }
   @stored = changed
@@ -148,18 +157,42 @@ pub proof fn no_revision_overlooks_its_claim(world: World, at: Size, id: ClaimId
   }
 }
 
-// A trigger that was ever saved is still pending, unless the policy systems have applied its
-// revision. It isn't enough that they accepted it, since they also accept what they ignore.
+// A trigger that was ever saved is still pending, unless it's kept as withdrawn or the policy
+// systems have applied its revision. It isn't enough that they accepted it, since they also accept
+// what they ignore.
 pub proof fn no_trigger_is_lost(world: World, version: Size, trigger: Trigger) {
   require version < world.history.size, world.history[version].triggers.get(trigger.id) == trigger
 
   claim world.stored.pending().has(trigger)
+    or (world.stored.withdrawn.has(trigger.id) and world.stored.triggers.get(trigger.id) == trigger)
     or any revision in world.applied { revision.trigger == trigger }
 
   if world.stored.is_finished(trigger.id) {
     number = world.stored.revisions[trigger.id].number
     prove world.applied[number - 1].trigger.id == trigger.id
   }
+}
+
+// If the store ever held a trigger as withdrawn, it isn't pending now, and nothing for it has
+// reached the policy systems, before or since.
+pub proof fn a_withdrawal_is_final(world: World, version: Size, id: TriggerId) {
+  require version < world.history.size, world.history[version].withdrawn.has(id)
+
+  claim world.stored.withdrawn.has(id)
+  claim every trigger in world.stored.pending() { trigger.id != id }
+  claim every revision in world.received { revision.trigger.id != id }
+}
+
+// Nobody else's rerate is lost, reopened or changed because staff withdrew a trigger.
+pub proof fn a_withdrawal_spares_the_rest(earlier: Ledger, later: Ledger, id: TriggerId) {
+  require later.withdraws(earlier, id)
+
+  claim every other, trigger in earlier.triggers {
+    other == id or later.pending().has(trigger) == earlier.pending().has(trigger)
+  }
+
+  claim later.triggers == earlier.triggers and later.revisions == earlier.revisions
+  claim later.unsent_revision() == earlier.unsent_revision()
 }
 
 // What a store writes with `json.encode` is never refused or changed when it's read back.

@@ -123,8 +123,43 @@ pub fn record(trigger: Trigger) fails Problem uses LedgerStore, tasks {
 // Withdraws a trigger that has no revision yet, so that it never gets one. Withdrawing it again
 // does nothing, so a call that failed can be repeated.
 pub fn withdraw(employer: EmployerId, id: TriggerId) fails Problem uses LedgerStore, tasks {
+  // A save withdraws just this trigger from what was just loaded, and asks to replace just that
+  // version. So it can't succeed beside a run's save of a revision.
+  claim before LedgerStore.load(asked) { asked == employer }
+  claim before LedgerStore.save(changed, expected_version) {
+    last LedgerStore.load(_) returned :found(stored)
+      and stored.employer == employer
+      and changed.withdraws(stored, id)
+      and expected_version == stored.version()
+  }
+
+  claim if succeeds {
+    (last LedgerStore.save(saved, _) returned :saved and saved.withdrawn.has(id))
+      or (last LedgerStore.load(_) returned :found(stored)
+        and stored.employer == employer
+        and stored.withdrawn.has(id))
+  }
+
+  // It refuses only a trigger that's unknown or has a revision, and then has changed nothing.
+  claim if fails problem {
+    match problem {
+      :unknown_trigger => last LedgerStore.load(_) returned :missing
+        or (last LedgerStore.load(_) returned :found(stored) and not stored.triggers.has(id))
+      :already_revised => last LedgerStore.load(_) returned :found(stored) and stored.unsent == id
+      :already_finished =>
+        last LedgerStore.load(_) returned :found(stored) and stored.is_finished(id)
+      else => is_stores_fault(problem, employer)
+    }
+  }
+
+  claim if fails (:unknown_trigger | :already_revised | :already_finished) {
+    every LedgerStore.save(_, _) returned answer { answer is :conflict }
+  }
+
   var ledger = load(employer)
   while not ledger.withdrawn.has(id) {
+    invariant was_just_loaded(ledger) and ledger.employer == employer
+
     if not ledger.triggers.has(id) { fail Problem.unknown_trigger }
     if ledger.is_finished(id) { fail Problem.already_finished }
 
@@ -176,6 +211,11 @@ pub fn run(employer: EmployerId, id: TriggerId) -> Revision fails Problem
       and stored.employer == employer
       and stored.is_finished(id)
       and stored.revisions[id] == result
+  }
+
+  // Once it finds its trigger withdrawn, it says so, unless that ledger can't be trusted.
+  claim if last LedgerStore.load(_) returned :found(stored) and stored.withdrawn.has(id) {
+    fails (:withdrawn | :wrong_ledger)
   }
 
   // It never fails without cause. So a trigger is only called unknown on the store's word.
