@@ -68,10 +68,50 @@ fn check_book(employers: Size, triggers_each: Size, claims_each: Size, has_plan:
   Console.print("{book}: took {Clock.monotonic() - started}")
 }
 
+// Withdraws every second trigger, so that just the others are rerated.
+fn check_withdrawals(employers: Size, pairs_each: Size) {
+  date = Date { year: 2026, month: 7, day: 1 }
+  claims: Map<ClaimId, Claim> = Map.of_pairs([("C-1", Claim { valuations: [] })])
+  started = Clock.monotonic()
+
+  with LedgerStore = MemoryStore.new(),
+      ClaimSystem = SameClaims { claims },
+      PolicySystems = AcceptAll {} {
+    for employer in 0..employers {
+      rating = Rating {
+        employer: "E-{employer}",
+        effective_date: date,
+        window: Window { first_day: date, last_day: date },
+        expected_losses: 900_00,
+        credibility: 1,
+      }
+
+      for n in 0..pairs_each {
+        rerate.record(Trigger { id: "W-{n}", rating, event: :claim_closed("C-11"), date })
+        rerate.record(Trigger { id: "T-{n}", rating, event: :claim_closed("C-1"), date })
+        rerate.withdraw(rating.employer, "W-{n}")
+      }
+    }
+
+    outcomes = rerate.run_pending()
+    if outcomes.any(outcome => outcome is :failed(_, _)) { panic("a withdrawn trigger was run") }
+    if outcomes.size != employers * pairs_each { panic("{outcomes.size} triggers were rerated") }
+
+    ledger = rerate.ledger_of("E-0")
+    if ledger.withdrawn.size != pairs_each { panic("a withdrawal wasn't kept") }
+    if json.try_decode<Ledger>(json.encode(ledger)) != ledger { panic("its JSON didn't read back") }
+  }
+
+  Console.print("{employers} × {pairs_each} withdrawals: took {Clock.monotonic() - started}")
+}
+
 fn main() {
   for has_plan in [false, true] {
     check_book(employers: 50_000, triggers_each: 3, claims_each: 10, has_plan: has_plan)
     check_book(employers: 1, triggers_each: 1_000, claims_each: 5_000, has_plan: has_plan)
     check_book(employers: 1, triggers_each: 1, claims_each: 1_000_000, has_plan: has_plan)
   }
+
+  check_withdrawals(employers: 50_000, pairs_each: 1)
+  check_withdrawals(employers: 1, pairs_each: 500)
 }
