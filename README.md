@@ -40,7 +40,7 @@ fn main() {
     for outcome in rerate.run_pending() {
       match outcome {
         :revised(revision) => Console.print("{revision.modifier} from {revision.applies_from}")
-        :failed(trigger, problem) => Log.line("{trigger.id} is still pending: {problem}")
+        :failed(trigger, problem) => Log.line("{trigger.id} failed: {problem}")
       }
     }
   }
@@ -52,16 +52,38 @@ It prints `0.80 from 2026-07-01`. demo/main.stet adds a retry and a trigger that
 | Call | What it does |
 |-|-|
 | `record(trigger)` | Saves a trigger. A repeat does nothing, and the same id with other details fails. It needs only the store. |
+| `withdraw(employer, id)` | Withdraws a trigger that was recorded by mistake. A repeat does nothing. It needs only the store. |
 | `run_pending()` | Runs each pending trigger's handler once, and returns the outcomes. Call it again to retry those that failed. |
 | `pending_handlers()` | Returns those handlers, so that you choose when to call each one's `run()`. Use them inside `runs.keeping(() => …)`, with the providers around that. |
 | `run(employer, id)` | Runs one trigger, as from a job queue of your own, and returns its revision. |
-| `ledger_of(employer)` | Returns the employer's triggers and revisions. |
+| `ledger_of(employer)` | Returns the employer's triggers and revisions, and which triggers were withdrawn. |
 
 Each fails with a `Problem`, and is safe to repeat, even from several workers at once. If your task is canceled or reaches its own deadline, the problem is `canceled`, and the work may or may not have been saved.
 
 Without a split plan, the modifier is `(Z × losses + (1 − Z) × expected) / expected`, rounded half up to two places, where Z is the rating's credibility. You give the window's first and last day with each rating, and both count as inside it. No revision applies before its rating's effective date.
 
 A rerate uses the current valuations, however late it runs. So a retroactive revision also backdates what changed after the window closed.
+
+### Withdrawing a trigger
+Once `withdraw` succeeds, the trigger is never pending again, and nothing is sent for it. The ledger keeps it in `triggers`, and has its id in `withdrawn`. Running it fails with `withdrawn`, even by a handler that was fetched earlier. So `run_pending` may report that too, for one that's withdrawn while it works, and there's then nothing to retry.
+
+The id stays taken, so record the correction under a new one. Recording the same details again does nothing, and doesn't bring the trigger back.
+
+A withdrawal that's refused changes nothing:
+
+| Problem | Why |
+|-|-|
+| `unknown_trigger` | The employer has no trigger with that id. |
+| `already_revised` | Its revision has been made, but isn't known to have been accepted. The policy systems may have it all the same, so the trigger stays pending and its revision goes out. |
+| `already_finished` | The policy systems have accepted its revision. |
+
+After either of the last two, record a correction, whose revision follows the mistaken one. After `store_down` or `canceled`, the withdrawal may or may not have been saved, so repeat it.
+
+**If you used the package before it had withdrawals:**
+- Your ledgers still read, and one with nothing withdrawn is written as before.
+- Upgrade every worker that shares the store before you withdraw a trigger. An older one takes it for pending, and counts the ledger's version too low. If your store keeps the version beside the ledger, that worker's saves for that employer fail with `wrong_ledger`. If it works the version out from the ledger, the worker drops the withdrawal and sends a revision.
+- Your store has to keep the ledger's `withdrawn`, and leave those triggers out of `pending`. It already does if it uses `json.encode` and `Ledger.pending()`. A withdrawn trigger isn't finished, so `not ledger.is_finished(id)` no longer means pending.
+- A `match` that lists every `Problem` needs arms for `withdrawn`, `already_revised` and `already_finished`. A pattern that lists all of `Ledger`'s old fields needs a `..`.
 
 ### Split plans
 A rating's optional `plan` limits large losses, and weighs how often they happen above their size.
@@ -111,10 +133,10 @@ Building a value that's out of range or blank panics. So pass outside input thro
 ## What you provide
 The three ports are in ports.stet. Each call has 30 seconds to answer.
 - **`LedgerStore`** keeps one `Ledger` for each employer, which you can write with `json.encode`. `save` has to compare the stored version and write in one atomic step, as `UPDATE … WHERE employer = $1 AND version = $2` does, and store `ledger.version()` as the new one. `load` may answer `:missing` only if there's no such ledger, and `pending` has to list every employer's. memory_store.stet is a short example.
-  - Never put an older ledger back, as from a backup, without its later revisions. Their numbers would be used again, and the policy systems would ignore the new ones.
+  - Never put an older ledger back, as from a backup, without its later revisions and withdrawals. Revision numbers would be used again, and the policy systems would ignore the new ones. A withdrawn trigger would be pending again.
   - Each call reads and writes the employer's whole ledger, so it slows as that grows. With JSON in memory, recording and running 1,000 triggers for one employer took 3 s, and 4,000 took 48 s.
 - **`ClaimSystem`** returns all the claims in a rating's experience period, as they are now and not from a copy that lags. Record a trigger only after its event shows there, since a trigger is rerated just once.
-  - A revision is made only if your answer has the claim that its trigger names, with exactly that id. Otherwise the run fails with `claim_missing(id)`, which reads `claim C-1 isn't among the rating's claims`. The trigger stays pending, uses up no revision number and holds up no other trigger. Its next run fetches the claims afresh.
+  - A revision is made only if your answer has the claim that its trigger names, with exactly that id. Otherwise the run fails with `claim_missing(id)`, which reads `claim C-1 isn't among the rating's claims`. The trigger stays pending, uses up no revision number and holds up no other trigger. Its next run fetches the claims afresh. If the id was mistyped, withdraw the trigger.
   - **Only the trigger's own claim is looked for.** The absence of any other goes unnoticed, and its losses are left out of the revision.
   - List a claim that has been struck from the experience with no valuations, as `Claim { valuations: [] }`. It counts as zero, and the rerate goes ahead.
   - A valuation counts whatever its date, so one with 2062 typed for 2026 outranks every later one. Correct the date in the claim system, and then record a new trigger.
@@ -133,33 +155,36 @@ These hold for every input, as long as memory lasts and nothing is canceled.
 - With or without a plan, a lower valuation or a further recovery never raises the modifier, if the same claims are listed in the same order with the same marks.
 - A modifier is never negative. It's refused only if it's too large to hold, and there's no maximum.
 - A revision is retroactive exactly when its trigger's date is within the window. It then applies from the effective date, and otherwise from the trigger's date, but never before the effective date.
-- A ledger holds at most one revision for a trigger, and no two of its revisions share a number.
+- A ledger holds at most one revision for a trigger, and no two of its revisions share a number. It keeps each withdrawn trigger, and holds no revision for one.
 - `Window.of`, `Credibility.of_units`, `SplitPlan.of` and `Rating.with_plan` accept just the valid values. They and `Credibility.read` never panic.
 - A ledger reads back from its JSON unchanged.
 
 **One call, whatever your providers answer**
-- Only `record` and `run` save, and only `run` sends. Each save asks to replace the version that was just loaded, and makes one change to it. It adds the trigger, or adds a revision from claims that were fetched since that load and include its trigger's own, or marks as sent a revision that the policy systems accepted.
+- Only `record`, `withdraw` and `run` save, and only `run` sends. Each save asks to replace the version that was just loaded, and makes one change to it. It adds the trigger, or withdraws it, or adds a revision from claims that were fetched since that load and include its trigger's own, or marks as sent a revision that the policy systems accepted.
 - `run` sends only the unsent revision of the ledger that it just loaded, and returns only one that's stored as sent. `record` succeeds only if the store confirmed that it has the trigger.
+- `withdraw` succeeds only if the store confirmed that the trigger is withdrawn. It's the only call that withdraws one, and it leaves every other trigger, and every revision, as it was. It saves nothing for a trigger that's already withdrawn, and nothing has been saved when it refuses.
+- If `run` finds its trigger withdrawn, it fails with `withdrawn`, or with `wrong_ledger` if the store's answer was outdated or another employer's.
 - An outage never passes for an empty ledger. `ledger_of` returns what the store answered, and a trigger is only called unknown if the store said that it isn't there.
-- `record` and `run` fail only for the reason that their `Problem` gives, and never just because another worker saved first. So `claim_missing` names the trigger's claim, which the latest fetch for its rating lacked, and `too_large` comes only if that claim was there.
+- `record`, `withdraw` and `run` fail only for the reason that their `Problem` gives, and never just because another worker saved first. So `claim_missing` names the trigger's claim, which the latest fetch for its rating lacked, and `too_large` comes only if that claim was there.
 - `pending_handlers` returns a handler for each trigger that the store lists, and a handler's saved function runs that trigger and gives `run`'s answer. `run_pending` runs as many handlers as there are triggers, returns an outcome for each, and names the right trigger in each failure. Both fail just when the store doesn't give its whole list.
-- `Ledger.pending` lists just the unfinished triggers. `MemoryStore` loads what it saved, saves just when the version matches, and lists every unfinished trigger.
+- `Ledger.pending` lists just the triggers that are neither finished nor withdrawn. `MemoryStore` loads what it saved, saves just when the version matches, and lists just the pending triggers.
 
 **Many calls.** proved.stet has a model of one employer's store, claim system and policy systems. Any number of workers make the saves and sends above, in any order, and any of those may be late, lost or repeated. In that model:
 - A trigger has at most one revision, which is applied at most once.
 - Each revision that's applied was made from claims that include its trigger's own.
 - Of two revisions that are applied, the later was made from claims that were fetched later.
-- A trigger that was saved stays pending until its revision has been applied.
+- A trigger that was saved stays pending until its revision has been applied, or it's withdrawn.
+- A trigger that was ever saved as withdrawn is never pending again, and nothing for it reaches the policy systems, before or after.
 
-The model starts from an empty ledger, and assumes that your providers do what's asked of them above. It counts a revision as applied even if you set it aside, or it starts after the term. Its steps restate the claims of `record` and `run`, and no proof checks that they match, so change the two together.
+The model starts from an empty ledger, and assumes that your providers do what's asked of them above. It counts a revision as applied even if you set it aside, or it starts after the term. Its steps restate the claims of `record`, `withdraw` and `run`, and no proof checks that they match, so change them together.
 
 ## What's only tested
-- Those four rules on the real code, and that each trigger does get its revision once the systems are back and its claim is listed. Simulations try races, lost replies and crashes with up to two employers and five triggers. Generated steps for three employers are compared with a plain model.
+- Those five rules on the real code, and that each trigger that isn't withdrawn does get its revision once the systems are back and its claim is listed. Simulations try races, lost replies and crashes with up to two employers and five triggers. Generated steps for three employers are compared with a plain model.
 - That `Handler.run` calls the handler's saved function and returns its answer, since a proof can't follow that call. So that a `:revised` outcome of `run_pending` is for the right trigger is only tested.
 - That a cancel or your own deadline is reported as `canceled`, and a slow system as down. A test stops the work during each call in turn.
 - That the order of the claims doesn't change a plan's figures. Generated claims and plans are also compared with a plain version.
 - Which texts `Credibility.read` and `Modifier.read` accept, and that a ledger's JSON keeps its present field names.
 
 ## What's checked at run time
-- A ledger that's read from JSON is refused if it breaks a rule on dates, modifiers, revision numbers or one revision for each trigger. So is one with a plan that's out of range, or with split figures that don't add up, don't give their modifier, or are missing under a plan or present without one. The order of its keys doesn't matter. A ledger doesn't keep the claims, so wrong losses or figures with a modifier to match aren't noticed, even if they were added up without the trigger's claim. Nor is a lost `unsent` key, which makes an unsent revision look sent. Your store can catch that by comparing `ledger.version()` with the version that it stored.
+- A ledger that's read from JSON is refused if it breaks a rule on dates, modifiers, revision numbers or one revision for each trigger, or if it withdraws a trigger that it lacks or has revised. So is one with a plan that's out of range, or with split figures that don't add up, don't give their modifier, or are missing under a plan or present without one. The order of its keys doesn't matter. A ledger doesn't keep the claims, so wrong losses or figures with a modifier to match aren't noticed, even if they were added up without the trigger's claim. Nor is a lost `unsent` key, which makes an unsent revision look sent, or a lost `withdrawn` key, which makes its triggers pending again. Your store can catch either by comparing `ledger.version()` with the version that it stored.
 - A call fails with `wrong_ledger` if the store returns another employer's ledger, or one that's no newer after a save.
