@@ -27,7 +27,7 @@
 - A trigger's id is unique among its employer's triggers. An event that affects several ratings needs a trigger for each, with different ids.
 - A trigger keeps the rating that it was recorded with, and can't be changed. Its rating's plan is one of its details.
 - Nothing is withdrawn by itself. A trigger whose claim is never listed stays pending until staff withdraw it.
-- A withdrawal can't be undone, and uses up no revision number. The trigger's id stays taken: recording the same details again does nothing, and other details fail as a reused id.
+- A withdrawn trigger uses up no revision number. Recording other details under its id fails as a reused id.
 - Withdrawing a trigger, or running a withdrawn one, neither sends another trigger's unsent revision nor waits for it.
 - If a withdrawal races with a run, the first to save wins. Either the run fails as withdrawn, or the withdrawal is refused.
 - A revision that's already stored is sent and returned whatever the claim system now lists, even one that was made without its trigger's claim.
