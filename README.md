@@ -145,14 +145,14 @@ The three ports are in ports.stet. Each call has 30 seconds to answer.
   - A trigger that's dated after its rating's term still gets its revision. If that applies from a day after the term, accept it and change nothing.
 
 ## What's proved
-These hold for every input, as long as memory lasts and nothing is canceled.
+These hold for every input, as long as memory lasts and nothing is canceled. They don't say that a call ends, or how soon. A call tries again whenever another saves that employer's ledger first, with no limit on the tries.
 
 **The amounts and dates**
-- The losses are the sum of each claim's latest incurred amount minus its recoveries, and never less than zero for a claim. They're refused only if they don't fit in 64 bits.
-- Without a plan, a revision's modifier follows from its losses and rating by the first formula, and lower losses never raise it.
-- Under a plan, a new revision's primary and excess losses are those that the four steps give for its claims. They and the amount left out are never negative, and add up to its losses. Its modifier follows from them by the second formula, is never above the maximum, and is marked as lowered just when the maximum changed it.
-- Under a plan, a claim counts for at most the claim limit. However large one accident's claims grow, they add at most twice that to what counts, and at most twice the split point to the primary losses.
-- With or without a plan, a lower valuation or a further recovery never raises the modifier, if the same claims are listed in the same order with the same marks.
+- The losses are the sum, over the claims that your claim system lists, of each one's latest incurred amount minus its recoveries. No claim counts for less than zero. The losses are refused only if they don't fit in 64 bits.
+- Without a plan, a revision's modifier follows from its losses and rating by the formula under "Using it", and lower losses never raise it.
+- Under a plan, a new revision's primary and excess losses are those that the four steps under "Split plans" give for its claims. They and the amount left out are never negative, and add up to its losses. Its modifier follows from them by the formula there, is never above the maximum, and is marked as lowered just when the maximum changed it.
+- Under a plan, a claim counts for at most the claim limit. However large one accident's claims grow, they add at most twice the claim limit to what counts, and at most twice the split point to the primary losses.
+- With or without a plan, a lower valuation or a further recovery never raises the modifier. That's proved for the same claims in the same order, with no change to their accident ids or to which are medical-only.
 - A modifier is never negative. It's refused only if it's too large to hold, and there's no maximum.
 - A revision is retroactive exactly when its trigger's date is within the window. It then applies from the effective date, and otherwise from the trigger's date, but never before the effective date.
 - A ledger holds at most one revision for a trigger, and no two of its revisions share a number. It keeps each withdrawn trigger, and holds no revision for one.
@@ -165,8 +165,9 @@ These hold for every input, as long as memory lasts and nothing is canceled.
 - `withdraw` succeeds only if the store confirmed that the trigger is withdrawn. It's the only call that withdraws one, and it leaves every other trigger, and every revision, as it was. It saves nothing for a trigger that's already withdrawn, and nothing has been saved when it refuses.
 - If `run` finds its trigger withdrawn, it fails with `withdrawn`, or with `wrong_ledger` if the store's answer was outdated or another employer's.
 - An outage never passes for an empty ledger. `ledger_of` returns what the store answered, and a trigger is only called unknown if the store said that it isn't there.
-- `record`, `withdraw` and `run` fail only for the reason that their `Problem` gives, and never just because another worker saved first. So `claim_missing` names the trigger's claim, which the latest fetch for its rating lacked, and `too_large` comes only if that claim was there.
-- `pending_handlers` returns a handler for each trigger that the store lists, and a handler's saved function runs that trigger and gives `run`'s answer. `run_pending` runs as many handlers as there are triggers, returns an outcome for each, and names the right trigger in each failure. Both fail just when the store doesn't give its whole list.
+- `record`, `withdraw` and `run` fail only for the reason that their `Problem` gives, and never just because another worker saved first. But whether a call that got no answer is reported as `canceled` or as an outage is only tested.
+- `claim_missing` names the trigger's claim, which the latest fetch for its rating lacked. `too_large` comes only if that claim was there.
+- `pending_handlers` returns a handler for each trigger that the store lists. `run_pending` runs that many handlers, returns an outcome for each, and names the right trigger in each failure. Both fail just when the store doesn't give its whole list. That calling a handler runs its own trigger is only tested.
 - `Ledger.pending` lists just the triggers that are neither finished nor withdrawn. `MemoryStore` loads what it saved, saves just when the version matches, and lists just the pending triggers.
 
 **Many calls.** proved.stet has a model of one employer's store, claim system and policy systems. Any number of workers make the saves and sends above, in any order, and any of those may be late, lost or repeated. In that model:
@@ -176,11 +177,11 @@ These hold for every input, as long as memory lasts and nothing is canceled.
 - A trigger that was saved stays pending until its revision has been applied, or it's withdrawn.
 - A trigger that was ever saved as withdrawn is never pending again, and nothing for it reaches the policy systems, before or after.
 
-The model starts from an empty ledger, and assumes that your providers do what's asked of them above. It counts a revision as applied even if you set it aside, or it starts after the term. Its steps restate the claims of `record`, `withdraw` and `run`, and no proof checks that they match, so change them together.
+The model starts from an empty ledger. It assumes that every worker runs this version of the package, and that your providers do what's asked of them above. It counts a revision as applied even if you set it aside, or it starts after the term. Its steps restate the claims of `record`, `withdraw` and `run`, and no proof checks that they match, so change them together.
 
 ## What's only tested
 - Those five rules on the real code, and that each trigger that isn't withdrawn does get its revision once the systems are back and its claim is listed. Simulations try races, lost replies and crashes with up to two employers and five triggers. Generated steps for three employers are compared with a plain model.
-- That `Handler.run` calls the handler's saved function and returns its answer, since a proof can't follow that call. So that a `:revised` outcome of `run_pending` is for the right trigger is only tested.
+- That `Handler.run` does what `run` does for the handler's trigger, and so that each `:revised` outcome of `run_pending` is for the right trigger. The function that a handler holds is proved to do so, but a proof can't follow the call to it.
 - That a cancel or your own deadline is reported as `canceled`, and a slow system as down. A test stops the work during each call in turn.
 - That the order of the claims doesn't change a plan's figures. Generated claims and plans are also compared with a plain version.
 - Which texts `Credibility.read` and `Modifier.read` accept, and that a ledger's JSON keeps its present field names.
