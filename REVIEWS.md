@@ -29,3 +29,34 @@ Each of these keeps to the written rules, but could hurt a user. The figures use
 5. **Recording a withdrawn trigger again succeeds, and nothing is ever sent.** The ticket asks for that, but staff who withdrew the wrong one get no sign that it hasn't come back.
 6. **A trigger can finish without ever being reported as revised.** T-1's send failed, and T-2's handler then sent it in the same `run_pending`. The outcomes had T-1 as failed, and the next call had none. A caller that bills or logs from the outcomes misses that revision.
 7. **Work grows with the square of one employer's triggers.** Recording and running 1,000 with a JSON store took 5 s, 2,000 took 14 s and 4,000 took 59 s. Running 100 at once, with systems that take 1 s, made 5,050 fetches and 5,050 sends.
+
+## 2027-01-07, of 612499c
+A second review of the same code, so the bugs above still stand. I found two more. The worse is that a program doesn't compile if it reads its ledgers or claims from Postgres, or its claims over HTTP.
+
+### What I tried
+- Importers with real providers: files, Stet's own store, Postgres, HTTP and a child process. README.md's program also passes `stet release`.
+- Five processes at a time that record, withdraw and run on one Postgres `jsonb` store, with 562 of them killed, and losses falling throughout. Of 3,041 triggers, each was applied once or withdrawn, and no revision came out of order or from older claims. Because of bug 1, this ran on a scratch copy, changed only as is said there.
+- One importer built against the package before plans, before withdrawals and today. With no plan or withdrawal, all three wrote the same ledger and sent the same bytes, alone and taking turns on one file.
+- A million pending triggers, run in 3 s, and also stopped by a cancel or a deadline, which took under a second more. 150,000 handlers run 100 at a time. Three million polls, in one `runs.keeping` and in many, with no growth in memory.
+
+### Bugs
+**1. A program can't use Postgres or an HTTP service as its store or claim system.**
+- Input A: README.md's program, with `import web`, and this as the first line of `current_claims`:
+
+      _ = web.send("http://127.0.0.1:9/claims")
+
+- Input B: after `stet add sql`, a `LedgerStore` whose `save` is the `UPDATE … WHERE employer = $1 AND version = $2` that README.md suggests, and whose `load` reads the row by `db.one<Text>("select doc::text from ledgers where employer = {employer}")`. `pending` and `current_claims` also just select. `main` opens the database as Stet's SQL starter does, and calls `record`, `withdraw` and `run_pending` inside `with Db = opened`.
+- Right answer: both build and run. SPEC.md asks for a package that other programs import, and that fetches the current claims. README.md says to provide a store that lasts, gives SQL as the way, and puts no limit on what a provider may call.
+- What it did: `stet check` refuses both with `effect-not-allowed`, and B at each of its three calls: "`main` calls `PerCore.cache_names` through `Database.allows_names` in code that's only allowed to read". A's errors name `Net.peek` and `Pools.count_for_log`. The advice is to remove `readonly` from the operation, which an importer can't do.
+- Also refused: `db.snapshot`, `db.transaction`, `web.Client.get` with or without a pool of its own, `exec.run`, and a `current_claims` that takes `edit self`. I found no way round it for an importer. Providers that read a file or Stet's own store are accepted. With that word taken off the three operations in a scratch copy of ports.stet, the Postgres and `web.Client.get` programs both passed.
+
+**2. Triggers that are waiting for their claims hold up other employers' triggers.** This is akin to the first review's bug 1, but here no revision is unsent, and no system is down or hanging.
+- Input: with a `MemoryStore`, record 300 triggers for Acme whose claims aren't listed yet, and then one for Bolt whose claim is. The claim system answers in 2 s, and the policy systems at once. Call `tasks.limit_waits(10m, () => rerate.run_pending())` again and again. Times are on a test's simulated clock.
+- Right answer: Bolt's revision goes out. README.md says that a trigger whose claim is missing "holds up no other trigger".
+- What it did: Bolt's trigger failed as `canceled` on each of three calls in a row. With no deadline, its revision went out after 602 s. The same three calls also never reached Bolt with just 20 triggers for an employer whose fetches hang.
+
+### For the owner to decide
+Both keep to the written rules, and use README.md's rating, and its plan with no maximum.
+
+1. **A trigger with an outdated rating can undo a newer one.** C-1 has $1,500,000. T-1 was recorded before the rating had its plan, and waits for C-2. T-2 is recorded with the plan, and gives revision 1 with 1.27. Once C-2 is listed, with no valuations, T-1 gives revision 2 with 12.60. Both apply from 2026-07-01, so policy systems that know a rating by its employer and term end up with 12.60. README.md doesn't say what makes two ratings the same. A store that rearranges keys does this with no waiting: on the Postgres store above, "CLOSE-9" was recorded before "REC-10" but ran after it, though the comment on `Ledger.pending` promises the order of recording.
+2. **A recovery's trigger is used up if it runs before the recovery shows.** With C-1 at $35,000 and no recovery yet, and C-2 at $95,000, a `recovery_received` for C-1 gave 1.64 and finished. Once the $10,000 recovery was listed, which gives 1.56, nothing was pending, and `run` still returned 1.64. README.md says to record a trigger only after its event shows, but there's no warning, even though that claim had no recoveries at all.
