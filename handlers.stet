@@ -45,30 +45,42 @@ pub fn pending_handlers() -> List<Handler> fails Problem
 
 pub type Outcome = revised(Revision) | failed(Trigger, Problem)
 
-// Runs each pending handler once. One that fails doesn't stop the rest, and stays pending unless
-// it has been withdrawn.
+// Runs each pending trigger once. One that fails doesn't stop the rest, and stays pending unless it
+// has been withdrawn.
 pub fn run_pending() -> List<Outcome> fails Problem
     uses LedgerStore, ClaimSystem, PolicySystems, tasks {
   claim LedgerStore.pending called
   claim succeeds == (last LedgerStore.pending returned :found(_))
   claim if succeeds {
     last LedgerStore.pending returned :found(listed)
-      and Handler.run.calls.size == listed.size
+      and run.calls.size == listed.size
       and result.size == listed.size
-      and every at, outcome in result {
-        if outcome is :failed(trigger, _) { trigger == listed[at] }
-      }
+      and every at, outcome in result { outcome.is_for(listed[at]) }
   }
 
-  runs.keeping(() => pending_handlers().map(handler => handler.outcome()))
+  // A Handler counts as a task, so using those here would rule out a provider that keeps state and
+  // also waits.
+  load_pending().map(outcome_of)
 }
 
-fn Handler.outcome(self) -> Outcome {
+fn outcome_of(trigger: Trigger) -> Outcome {
+  claim result.is_for(trigger)
   claim match result {
-    :revised(revision) => Handler.run returned revision
-    :failed(trigger, problem) => trigger == @trigger and Handler.run failed problem
+    :revised(revision) => run(trigger.rating.employer, trigger.id) returned revision
+    :failed(_, problem) => run(trigger.rating.employer, trigger.id) failed problem
   }
 
-  revision = @run() catch problem { return :failed(@trigger, problem) }
+  revision = run(trigger.rating.employer, trigger.id) catch problem {
+    return :failed(trigger, problem)
+  }
+
   :revised(revision)
+}
+
+spec fn Outcome.is_for(self, trigger: Trigger) -> Bool {
+  match self {
+    :revised(revision) => revision.trigger.rating.employer == trigger.rating.employer
+      and revision.trigger.id == trigger.id
+    :failed(named, _) => named == trigger
+  }
 }

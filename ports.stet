@@ -1,11 +1,13 @@
 // What the program has to provide, and the calls that turn its answers into failures.
+//
+// No operation is `readonly`, since a provider that was held to that couldn't use Postgres or HTTP.
 
 part of rerate
 
 // Keeps one Ledger for each employer. Each `down` here holds a reason, for whoever reads the log.
 pub port LedgerStore {
   // Returns what was last saved for this employer.
-  load(employer: Str) readonly within 30s -> found(Ledger) | missing | down(Text)
+  load(employer: Str) within 30s -> found(Ledger) | missing | down(Text)
 
   // Saves the ledger only if the employer's stored one has `expected_version`, which is 0 if there
   // is none. The test and the write have to be one atomic step, since that's what stops two workers
@@ -13,13 +15,13 @@ pub port LedgerStore {
   save(ledger: Ledger, expected_version: Int) keeps within 30s -> saved | conflict | down(Text)
 
   // Returns the `pending()` triggers of every stored ledger.
-  pending() readonly within 30s -> found(List<Trigger>) | down(Text)
+  pending() within 30s -> found(List<Trigger>) | down(Text)
 }
 
 pub port ClaimSystem {
   // Returns every claim in this rating's experience period, as it's valued now. One that has been
   // struck from the experience is listed with no valuations.
-  current_claims(rating: Rating) readonly within 30s -> found(Map<ClaimId, Claim>) | down(Text)
+  current_claims(rating: Rating) within 30s -> found(Map<ClaimId, Claim>) | down(Text)
 }
 
 pub port PolicySystems {

@@ -182,6 +182,15 @@ test "a list that was cut short isn't mistaken for all that's pending" {
   expect PolicySystems.received == []
 }
 
+// Runs what's pending, both by `run_pending` and by each handler in turn.
+fn run_all_either_way() -> List<Outcome> {
+  if each(false, true) { return run_pending() }
+  runs.keeping(() => pending_handlers().map(handler => {
+    revision = handler.run() catch problem { return Outcome.failed(handler.trigger, problem) }
+    Outcome.revised(revision)
+  }))
+}
+
 test "each handler runs its own trigger, whatever its date or employer" {
   triggers = [
     closing("T-1", "9999-12-31"),
@@ -191,7 +200,7 @@ test "each handler runs its own trigger, whatever its date or employer" {
   ]
   for trigger in triggers { record(trigger) }
 
-  outcomes = run_pending()
+  outcomes = run_all_either_way()
   expect PolicySystems.received.map(revision => revision.trigger) == triggers
   expect outcomes == PolicySystems.received.map(Outcome.revised)
 }
@@ -203,14 +212,15 @@ test "a handler answers as run does" (trigger: Trigger, others: Map<ClaimId, Cla
   if own is some(listed) { claims[id] = listed }
   ClaimSystem.claims = claims
   record(trigger)
+  outcomes = run_all_either_way()
   if not claims.has(id) {
-    expect run_pending() == [:failed(trigger, :claim_missing(id))] and PolicySystems.received == []
+    expect outcomes == [:failed(trigger, :claim_missing(id))] and PolicySystems.received == []
     expect run(trigger.rating.employer, trigger.id) fails :claim_missing(id)
   } else if revise(trigger, claims, 1) is some(revision) {
-    expect run_pending() == [:revised(revision)] and PolicySystems.received == [revision]
+    expect outcomes == [:revised(revision)] and PolicySystems.received == [revision]
     expect run(trigger.rating.employer, trigger.id) == revision
   } else {
-    expect run_pending() == [:failed(trigger, :too_large)] and PolicySystems.received == []
+    expect outcomes == [:failed(trigger, :too_large)] and PolicySystems.received == []
     expect run(trigger.rating.employer, trigger.id) fails :too_large
   }
 }
