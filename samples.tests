@@ -2,6 +2,7 @@
 
 import time { Date }
 import ./losses { Cents, Claim, ClaimId, Valuation }
+import ./rerate { Outcome }
 import ./revision { EmployerId, Rating, Trigger, TriggerId, Window }
 import ./split_plan { SplitPlan }
 
@@ -48,4 +49,26 @@ pub const acme_plan = SplitPlan {
   claim_limit: 200_000_00,
   expected_primary: 20_000_00,
   excess_credibility: 0.1,
+}
+
+// The README's rating, for which `usual_claims` give 1.56.
+pub fn usual_rating(employer: EmployerId = "acme") -> Rating {
+  Rating { ..rating_of(employer), expected_losses: 50_000_00, credibility: 0.4 }
+}
+
+pub fn usual_claims() -> Map<ClaimId, Claim> {
+  listed([claim_of(35_000_00, [10_000_00]), claim_of(95_000_00)])
+}
+
+pub fn usual(id: TriggerId, rating: Rating = usual_rating(), claim_id: ClaimId = "C-1") -> Trigger {
+  Trigger { id, rating, event: :claim_closed(claim_id), date: day("2026-09-15") }
+}
+
+// A trigger's outcome in words, such as "acme T-1: #1, 1.56".
+pub fn in_words(outcome: Outcome) -> Text {
+  match outcome {
+    :revised(made) =>
+      "{made.trigger.rating.employer} {made.trigger.id}: #{made.number}, {made.modifier}"
+    :failed(trigger, problem) => "{trigger.rating.employer} {trigger.id}: {problem}"
+  }
 }

@@ -1,0 +1,121 @@
+// Records triggers for one rating whose details don't agree.
+
+import json
+import rerate { Claim, ClaimId, Ledger, Rating, Revision, Trigger, Window }
+import rerate { ClaimSystem, LedgerStore, MemoryStore, PolicySystems }
+import tasks
+import ../samples { acme_plan, claim_of, day, in_words, one_claim }
+import ../samples { usual, usual_claims, usual_rating }
+
+shared type ClaimFile { claims: Map<ClaimId, Claim> = usual_claims() }
+
+ClaimFile is ClaimSystem {
+  fn current_claims(self, _rating: Rating) -> ClaimSystem.current_claims { :found(@claims) }
+}
+
+type AcceptAll {}
+
+AcceptAll is PolicySystems {
+  fn send(self, _revision: Revision) -> PolicySystems.send { :accepted }
+}
+
+with LedgerStore = MemoryStore.new(), ClaimSystem = ClaimFile {}, PolicySystems = AcceptAll {}
+
+const with_plan = Rating { ..usual_rating(), plan: acme_plan }
+const doubled = Rating { ..usual_rating(), expected_losses: 100_000_00 }
+const clash_with_t1 = "trigger T-1 has other details for that rating, so run or withdraw it first"
+
+// Returns "recorded", or the problem in words.
+fn record(trigger: Trigger) -> Text {
+  rerate.record(trigger) catch problem { return "{problem}" }
+  "recorded"
+}
+
+fn run_pending() -> List<Text> { rerate.run_pending().map(in_words) }
+
+test "a waiting trigger with an outdated rating can't undo a newer one" {
+  ClaimSystem.claims = one_claim(1_500_000_00)
+  rerate.record(usual("T-1", claim_id: "C-2"))
+  expect rerate.run("acme", "T-1") fails :claim_missing("C-2")
+
+  before = rerate.ledger_of("acme")
+  expect record(usual("T-2", with_plan)) == clash_with_t1
+  expect rerate.ledger_of("acme") == before
+
+  rerate.withdraw("acme", "T-1")
+  rerate.record(usual("T-2", with_plan))
+  rerate.record(usual("T-3", with_plan, "C-2"))
+  expect run_pending()
+    == ["acme T-2: #1, 1.27", "acme T-3: claim C-2 isn't among the rating's claims"]
+
+  ClaimSystem.claims["C-2"] = Claim { valuations: [] }
+  expect run_pending() == ["acme T-3: #2, 1.27"]
+}
+
+test "any other detail clashes, but not for another employer or effective date" {
+  rerate.record(usual("T-1"))
+  longer = Window { ..usual_rating().window, last_day: day("2027-01-31") }
+  other = each(
+    doubled,
+    Rating { ..usual_rating(), credibility: 0.5 },
+    Rating { ..usual_rating(), window: longer },
+  )
+
+  expect record(usual("T-2", other)) == clash_with_t1
+  expect record(usual("T-2", Rating { ..other, employer: "bolt" })) == "recorded"
+  expect record(usual("T-2", Rating { ..other, effective_date: day("2027-07-01") })) == "recorded"
+  expect record(usual("T-3")) == "recorded"
+}
+
+test "a repeat and a reused id are answered before any clash" {
+  for id in ["T-1", "T-3"] { rerate.record(usual(id)) }
+  expect rerate.record(usual("T-1")) succeeds
+  expect rerate.record(usual("T-1", with_plan)) fails :id_reused
+  expect LedgerStore.save.calls.size == 2
+}
+
+test "a trigger whose revision is made doesn't clash, even if it's unsent" {
+  rerate.record(usual("T-1"))
+  PolicySystems.send.answer_next(:down("closed"))
+  expect rerate.run("acme", "T-1") fails :policy_systems_down(_)
+  expect rerate.withdraw("acme", "T-1") fails :already_revised
+
+  expect record(usual("T-2", doubled)) == "recorded"
+  expect run_pending() == ["acme T-1: #1, 1.56", "acme T-2: #2, 1.08"]
+}
+
+// What the package stored before it refused clashes, byte for byte. Only T-2 has the plan.
+fn earlier_ledger() -> Text {
+  plan = `,"plan":{"split_point":1500000,"claim_limit":20000000,"expected_primary":2000000,`
+    + `"excess_credibility":0.1000}`
+  trigger = `"ID":{"id":"ID","rating":{"employer":"acme","effective_date":"2026-07-01","window":`
+    + `{"first_day":"2026-07-01","last_day":"2026-12-31"},"expected_losses":5000000,`
+    + `"credibility":0.4000PLAN},"event":{"claim_closed":"C-1"},"date":"2026-09-15"}`
+  first = trigger.replace("ID", "T-1").replace("PLAN", "")
+  second = trigger.replace("ID", "T-2").replace("PLAN", plan)
+  `{"employer":"acme","triggers":{` + first + "," + second + `},"revisions":{}}`
+}
+
+test "a stored ledger that already has a clash reads and runs as before" {
+  earlier = json.decode<Ledger>(earlier_ledger())
+  expect json.encode(earlier) == earlier_ledger() and LedgerStore.save(earlier, 0) is :saved
+
+  for trigger in [usual("T-1"), usual("T-2", with_plan)] { rerate.record(trigger) }
+  expect rerate.ledger_of("acme") == earlier
+  expect run_pending() == ["acme T-1: #1, 1.56", "acme T-2: #2, 1.20"]
+}
+
+test "a new trigger clashes with one or the other of such a pair" {
+  expect LedgerStore.save(json.decode<Ledger>(earlier_ledger()), 0) is :saved
+  expect record(usual("T-3", with_plan)) == clash_with_t1
+  expect record(usual("T-3")) == clash_with_t1.replace("T-1", "T-2")
+}
+
+test "of two clashing triggers that are recorded at once, just one is kept" {
+  rivals = [usual("T-1"), usual("T-2", with_plan)]
+  answers = simulate(only: [], () => tasks.map(rivals, record))
+
+  [kept] = rerate.ledger_of("acme").pending() else panic("just one is kept")
+  refusal = clash_with_t1.replace("T-1", kept.id)
+  expect answers == rivals.map(rival => if rival == kept { Text("recorded") } else { refusal })
+}
