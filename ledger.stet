@@ -120,12 +120,23 @@ pub spec fn Ledger.follows(self, earlier: Ledger) -> Bool {
     and (every id in earlier.withdrawn { @withdrawn.has(id) })
 }
 
+// The trigger with this id may still get a revision, from other details of the new one's rating.
+pub spec fn Ledger.clashes(self, id: TriggerId, new: Trigger) -> Bool {
+  @triggers.get(id) is some(earlier)
+    and not @revisions.has(id)
+    and not @withdrawn.has(id)
+    and earlier.rating.employer == new.rating.employer
+    and earlier.rating.effective_date == new.rating.effective_date
+    and earlier.rating != new.rating
+}
+
 // These four say all that may change from one version of a ledger to the next.
 
 pub spec fn Ledger.adds_trigger(self, earlier: Ledger, trigger: Trigger) -> Bool {
   @follows(earlier)
-    and not earlier.triggers.has(trigger.id)
+    and (every id, _ in @triggers { earlier.triggers.has(id) == (id != trigger.id) })
     and @triggers.get(trigger.id) == trigger
+    and (every id, _ in earlier.triggers { not earlier.clashes(id, trigger) })
     and identical(@revisions, earlier.revisions)
     and @unsent == earlier.unsent
     and identical(@withdrawn, earlier.withdrawn)

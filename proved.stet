@@ -8,7 +8,7 @@
 import json
 import ./ledger { Ledger }
 import ./losses { Claim, ClaimId }
-import ./revision { EmployerId, Revision, Trigger, TriggerId }
+import ./revision { EmployerId, Rating, Revision, Trigger, TriggerId }
 
 // An answer of the claim system's, and the version that was in the store at that moment.
 type Fetch { claims: Map<ClaimId, Claim>, version: Int }
@@ -49,6 +49,32 @@ pub type World {
     @stored.revisions.get(revision.trigger.id) == revision and revision.number == at + 1
   }
   claim @applied.size >= @stored.revisions.size - (if @stored.unsent is none { 0 } else { 1 })
+
+  // By the time that a rating's details change, each trigger with the old ones is settled.
+  claim every past in @history {
+    every id, earlier in past.triggers {
+      every later_id, later in @stored.triggers {
+        if not past.triggers.has(later_id) and are_rivals(earlier.rating, later.rating) {
+          @stored.withdrawn.has(id) or is_revised_first(@stored, id, later_id)
+        }
+      }
+    }
+  }
+
+// These are one rating, with different details.
+spec fn are_rivals(a: Rating, b: Rating) -> Bool {
+  a.employer == b.employer
+    and a.effective_date == b.effective_date
+    and (a.window != b.window
+      or a.expected_losses != b.expected_losses
+      or a.credibility != b.credibility
+      or a.plan != b.plan)
+}
+
+spec fn is_revised_first(ledger: Ledger, id: TriggerId, other: TriggerId) -> Bool {
+  ledger.revisions.get(id) is some(first)
+    and if ledger.revisions.get(other) is some(second) { first.number < second.number }
+}
 
 // The later ledger has lost nothing, and has reopened no trigger.
 spec fn keeps(later: Ledger, past: Ledger) -> Bool {
@@ -142,6 +168,22 @@ pub proof fn older_valuations_never_replace_newer(world: World, earlier: Size, l
     and first < second < world.fetches.size
     and world.applied[earlier].is_based_on(world.fetches[first].claims)
     and world.applied[later].is_based_on(world.fetches[second].claims)
+}
+
+// Take two revisions that were applied to one rating, from different details. If the store ever
+// held one's trigger and not yet the other's, that one was applied first.
+pub proof fn an_outdated_rating_never_undoes_a_newer(
+  world: World,
+  version: Size,
+  older: Size,
+  newer: Size,
+) {
+  require version < world.history.size, older < world.applied.size, newer < world.applied.size
+  require world.history[version].triggers.has(world.applied[older].trigger.id)
+  require not world.history[version].triggers.has(world.applied[newer].trigger.id)
+  require are_rivals(world.applied[older].trigger.rating, world.applied[newer].trigger.rating)
+
+  claim older < newer
 }
 
 // No employer is charged by an answer that left out the very claim that it was being rerated for.
