@@ -20,12 +20,14 @@
 14. A rating with no plan is rated on its whole losses, whatever marks its claims have.
 15. Once a withdrawal has succeeded, that trigger is never pending again, and nothing is sent for it. So a trigger is never both withdrawn and revised, even in a ledger that's read back from the store.
 16. A withdrawal touches only the trigger that it names, and one that's refused changes nothing.
+17. Of two triggers for one rating, with different rating details, the one that was recorded earlier never gets the later revision. The exception is a pair that was stored before such clashes were refused.
 
 ## Other rules
 - Of two valuations of a claim on one day, the later in the list counts.
 - A claim with no valuations counts as zero. A recovery can't be negative, so the claim system leaves out one that was reversed.
 - A trigger's id is unique among its employer's triggers. An event that affects several ratings needs a trigger for each, with different ids.
 - A trigger keeps the rating that it was recorded with, and can't be changed. Its rating's plan is one of its details.
+- If a new trigger clashes with several, the problem names the first that the ledger lists.
 - Nothing is withdrawn by itself. A trigger whose claim is never listed stays pending until staff withdraw it.
 - A withdrawn trigger uses up no revision number. Recording other details under its id fails as a reused id.
 - Withdrawing a trigger, or running a withdrawn one, neither sends another trigger's unsent revision nor waits for it.

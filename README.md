@@ -51,7 +51,7 @@ It prints `0.80 from 2026-07-01`. demo/main.stet adds a retry and a trigger that
 
 | Call | What it does |
 |-|-|
-| `record(trigger)` | Saves a trigger. A repeat does nothing, and the same id with other details fails. It needs only the store. |
+| `record(trigger)` | Saves a trigger. A repeat does nothing, and the same id with other details fails. So does a trigger whose rating clashes with a pending one's. It needs only the store. |
 | `withdraw(employer, id)` | Withdraws a trigger that was recorded by mistake. A repeat does nothing. It needs only the store. |
 | `run_pending()` | Runs each pending trigger's handler once, and returns the outcomes. Call it again to retry those that failed. |
 | `pending_handlers()` | Returns those handlers, so that you choose when to call each one's `run()`. Use them inside `runs.keeping(() => …)`, with the providers around that. |
@@ -63,6 +63,14 @@ Each fails with a `Problem`, and is safe to repeat, even from several workers at
 Without a split plan, the modifier is `(Z × losses + (1 − Z) × expected) / expected`, rounded half up to two places, where Z is the rating's credibility. You give the window's first and last day with each rating, and both count as inside it. No revision applies before its rating's effective date.
 
 A rerate uses the current valuations, however late it runs. So a retroactive revision also backdates what changed after the window closed.
+
+### When a rating's details change
+Triggers are for the same rating if they have the same employer and effective date. A new trigger is refused if that rating has a pending trigger with no revision yet, and with another window, expected losses, credibility or plan. The problem is `rating_clash(id)`, which names such a trigger, and nothing changes. Run or withdraw that one first. So the details that were recorded last win.
+
+**If you used the package before it refused these:**
+- A stored ledger may already have such a pair. It reads and runs as before, so the earlier trigger may still get the later revision. Withdraw the outdated one. While neither has run, any new trigger for that rating clashes with one of them.
+- Upgrade every worker that records, since an older one still accepts a clash.
+- A `match` that lists every `Problem` needs an arm for `rating_clash`.
 
 ### Withdrawing a trigger
 Once `withdraw` succeeds, the trigger is never pending again, and nothing is sent for it. The ledger keeps it in `triggers`, and has its id in `withdrawn`. Running it fails with `withdrawn`, even by a handler that was fetched earlier. So `run_pending` may report that too, for one that's withdrawn while it works, and there's then nothing to retry.

@@ -66,8 +66,30 @@ pub fn Ledger.is_finished(self, id: TriggerId) -> Bool {
 
 pub fn Ledger.unsent_revision(self) -> Revision? { @revisions[try @unsent] }
 
+// Returns a trigger that could be revised after this new one, and undo it with outdated details.
+pub fn find_clash(ledger: Ledger, new: Trigger) -> TriggerId? {
+  require new.rating.employer == ledger.employer
+
+  claim if result is some(id) {
+    ledger.clashes(id, new)
+  } else {
+    every id, _ in ledger.triggers { not ledger.clashes(id, new) }
+  }
+
+  for id, earlier in ledger.triggers {
+    if earlier.rating.effective_date == new.rating.effective_date
+        and earlier.rating != new.rating
+        and not (ledger.revisions.has(id) or ledger.withdrawn.has(id)) {
+      return id
+    }
+  }
+
+  none
+}
+
 pub fn add_trigger(edit ledger: Ledger, trigger: Trigger) {
   require trigger.rating.employer == ledger.employer, not ledger.triggers.has(trigger.id)
+  proved require every id, _ in ledger.triggers { not ledger.clashes(id, trigger) }
 
   claim ledger.adds_trigger(old ledger, trigger)
   claim ledger.triggers.get(trigger.id) == trigger and not ledger.is_finished(trigger.id)

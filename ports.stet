@@ -115,6 +115,10 @@ fn save(ledger: Ledger, earlier: Ledger) -> Bool {
     last LedgerStore.save(saved, _) returned :saved and identical(saved, ledger)
   }
 
+  claim if succeeds and not result {
+    every LedgerStore.save(_, _) returned answer { answer is :conflict }
+  }
+
   claim last LedgerStore.save(_, version) returned _ and version == earlier.version()
   claim succeeds == (last LedgerStore.save(_, _) returned (:saved | :conflict))
   claim if fails problem {

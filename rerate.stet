@@ -8,7 +8,7 @@ part handlers, memory_store, ports
 
 import runs
 import tasks
-import ./ledger as ledgers { add_revision, add_trigger, mark_sent, mark_withdrawn }
+import ./ledger as ledgers { add_revision, add_trigger, find_clash, mark_sent, mark_withdrawn }
 import ./losses
 import ./modifier
 import ./revision as revisions { revise }
@@ -45,6 +45,7 @@ pub type Problem =
   | canceled
   | wrong_ledger
   | id_reused
+  | rating_clash(TriggerId)
   | unknown_trigger
   | claim_missing(ClaimId)
   | too_large
@@ -61,6 +62,8 @@ Problem is Shown {
       :canceled => "the work was canceled"
       :wrong_ledger => "the ledger store returned an outdated ledger, or another employer's"
       :id_reused => "the employer already has a different trigger with that id"
+      :rating_clash(id) =>
+        "trigger {id} has other details for that rating, so run or withdraw it first"
       :unknown_trigger => "that trigger hasn't been recorded"
       :claim_missing(id) => "claim {id} isn't among the rating's claims"
       :too_large => "the losses or the modifier are too large to hold"
@@ -90,15 +93,22 @@ pub fn record(trigger: Trigger) fails Problem uses LedgerStore, tasks {
     }
   }
 
-  // It refuses a trigger only if its id is taken.
+  // It refuses a trigger only if its id is taken, or it's new and clashes with the one that's
+  // named. It then has changed nothing.
   claim if fails problem {
-    if problem is :id_reused {
-      last LedgerStore.load(_) returned :found(stored)
+    match problem {
+      :id_reused => last LedgerStore.load(_) returned :found(stored)
         and stored.triggers.get(trigger.id) is some(earlier)
         and earlier != trigger
-    } else {
-      is_stores_fault(problem, trigger.rating.employer)
+      :rating_clash(id) => last LedgerStore.load(_) returned :found(stored)
+        and not stored.triggers.has(trigger.id)
+        and stored.clashes(id, trigger)
+      else => is_stores_fault(problem, trigger.rating.employer)
     }
+  }
+
+  claim if fails (:id_reused | :rating_clash(_)) {
+    every LedgerStore.save(_, _) returned answer { answer is :conflict }
   }
 
   claim if succeeds {
@@ -110,6 +120,9 @@ pub fn record(trigger: Trigger) fails Problem uses LedgerStore, tasks {
   var ledger = load(trigger.rating.employer)
   while not ledger.triggers.has(trigger.id) {
     invariant was_just_loaded(ledger) and ledger.employer == trigger.rating.employer
+    invariant every LedgerStore.save(_, _) returned answer { answer is :conflict }
+
+    if find_clash(ledger, trigger) is some(id) { fail Problem.rating_clash(id) }
 
     var changed = copy ledger
     add_trigger(edit changed, trigger)

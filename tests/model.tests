@@ -226,6 +226,28 @@ fn Entry.trigger(self) -> Trigger { trigger_for(@employer, @id, @when) }
 
 fn Entry.is_pending(self) -> Bool { not @is_sent and not @is_withdrawn }
 
+// An employer's triggers are all for one rating, whose details differ only in the plan.
+fn check_record(edit model: Model, new: Entry) {
+  trigger = new.trigger()
+  clash = model.entries.first_where(
+    entry => entry.employer == new.employer
+      and entry.is_pending()
+      and entry.made is none
+      and entry.trigger().rating.plan != trigger.rating.plan
+  )
+
+  if model.entries.any(entry => entry.trigger() == trigger) {
+    expect rerate.record(trigger) succeeds
+  } else if model.find(new.employer, new.id) is not none {
+    expect rerate.record(trigger) fails :id_reused
+  } else if clash is some(earlier) {
+    expect rerate.record(trigger) fails :rating_clash(earlier.id.name)
+  } else {
+    expect rerate.record(trigger) succeeds
+    model.entries.push(new)
+  }
+}
+
 fn check_withdraw(edit model: Model, employer: Employer, id: Id) {
   at = model.find(employer, id) else {
     expect rerate.withdraw(employer.name, id.name) fails :unknown_trigger
@@ -255,15 +277,7 @@ fn check_ledgers(model: Model) {
 
 fn take_step(edit model: Model, step: Step) {
   match step {
-    :record(employer, id, when) => {
-      trigger = trigger_for(employer, id, when)
-      if model.find(employer, id) is none { model.entries.push(Entry { employer, id, when }) }
-      if model.entries.any(entry => entry.trigger() == trigger) {
-        expect rerate.record(trigger) succeeds
-      } else {
-        expect rerate.record(trigger) fails :id_reused
-      }
-    }
+    :record(employer, id, when) => check_record(edit model, Entry { employer, id, when })
     :withdraw(employer, id) => check_withdraw(edit model, employer, id)
     :revalue(employer, id, amount) => {
       ClaimSystem.revalue(employer.name, id.name, amount)

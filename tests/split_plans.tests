@@ -142,6 +142,7 @@ test "a modifier that's too large fails the run, unless there's a maximum" {
   plan = SplitPlan { ..acme_plan, split_point: largest, claim_limit: largest, expected_primary: 0 }
   rating = Rating { ..t1().rating, expected_losses: 1, plan }
   expect revised([claim_of(largest)], Trigger { ..t1(), rating }) fails :too_large
+  rerate.withdraw("acme", "T-1")
 
   limited = Rating { ..rating, plan: SplitPlan { ..plan, maximum_modifier: 2 } }
   revision = revised([claim_of(largest)], Trigger { ..t1(), id: "T-2", rating: limited })
