@@ -1,0 +1,114 @@
+// Draws books of triggers that are stuck in any mix of ways, and checks that running all that's
+// pending never asks the claim or policy systems again for nothing.
+
+import rerate { Claim, ClaimId, Outcome, Rating, Revision, Trigger }
+import rerate { ClaimSystem, LedgerStore, MemoryStore, PolicySystems }
+import tasks
+import ../samples { day, usual, usual_claims, usual_rating }
+
+type Employer = acme | bolt
+
+table Term  | start: Str {
+  this_year | "2026-07-01"
+  next_year | "2027-07-01"
+}
+
+data Entry { employer: Employer, term: Term }
+type Outage = refuses | never_answers
+
+type Trouble = sends(Employer, Outage) | fetches(Employer, Term, Outage)
+
+fn rating_for(employer: Employer, term: Term) -> Rating {
+  Rating { ..usual_rating(employer.name), effective_date: day(term.start) }
+}
+
+fn Entry.trigger(self, id: Str) -> Trigger { usual(id, rating_for(@employer, @term)) }
+
+// Each trouble lasts throughout, and has a reason of its own.
+type Systems { troubles: List<Trouble> }
+
+fn Outage.wait(self) {
+  if self is :never_answers { _ = tasks.sleep(1h) }
+}
+
+Systems is ClaimSystem {
+  fn current_claims(self, rating: Rating) -> ClaimSystem.current_claims {
+    for trouble in @troubles {
+      if trouble is :fetches(employer, term, outage) and rating_for(employer, term) == rating {
+        outage.wait()
+        return :down("{trouble}")
+      }
+    }
+
+    :found(usual_claims())
+  }
+}
+
+Systems is PolicySystems {
+  fn send(self, revision: Revision) -> PolicySystems.send {
+    for trouble in @troubles {
+      if trouble is :sends(employer, outage) and employer.name == revision.trigger.rating.employer {
+        outage.wait()
+        return :down("{trouble}")
+      }
+    }
+
+    :accepted
+  }
+}
+
+fn record_all(entries: [Entry]) {
+  for at, entry in entries { rerate.record(entry.trigger("T-{at}")) }
+}
+
+// The slow, plain way, in which each trigger finds everything out for itself.
+fn run_one_by_one() -> List<Outcome> {
+  :found(triggers) = LedgerStore.pending() else panic("the store lists them")
+  triggers.map(trigger => {
+    revision = rerate.run(trigger.rating.employer, trigger.id) catch problem {
+      return Outcome.failed(trigger, problem)
+    }
+
+    Outcome.revised(revision)
+  })
+}
+
+// Some of the troubles begin or end between the first call and the second.
+test "only a new revision earns another fetch or send, and each outcome is as if it ran alone" (
+  entries: List<Entry>,
+  troubles: [List<Trouble>; 2],
+) {
+  expected = with LedgerStore = MemoryStore.new() {
+    record_all(entries)
+    troubles.map(now => {
+      systems = Systems { troubles: now }
+      with ClaimSystem = systems, PolicySystems = systems { run_one_by_one() }
+    })
+  }
+
+  with LedgerStore = MemoryStore.new() {
+    record_all(entries)
+    for round, now in troubles {
+      with ClaimSystem = Systems { troubles: now }, PolicySystems = Systems { troubles: now } {
+        earlier = all_revisions()
+        (fetches_before, sends_before) =
+          (ClaimSystem.current_claims.calls.size, PolicySystems.send.calls.size)
+        expect rerate.run_pending() == expected[round]
+
+        sent = PolicySystems.send.calls[sends_before..].map(call => call.args.revision)
+        expect Set.of(sent).size == sent.size
+
+        made = all_revisions().filter(revision => not earlier.has(revision))
+        fetched = ClaimSystem.current_claims.calls[fetches_before..].map(call => call.args.rating)
+        for rating in fetched {
+          expect fetched.count(other => other == rating)
+            <= 1 + made.count(revision => revision.trigger.rating == rating)
+        }
+      }
+    }
+  }
+}
+
+fn all_revisions() -> List<Revision> {
+  Employer.all.flat_map(employer => rerate.ledger_of(employer.name).revisions.values())
+}
