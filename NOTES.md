@@ -36,7 +36,7 @@
 - A stored revision is checked against the modifier's formula as it's read. So if the formula changes, the old one has to be kept for the revisions that were made with it.
 - After an upgrade, it's enough that an older program builds with the small changes that README.md gives.
 - A revision is sent even if the modifier is unchanged, since its date may differ from the last one's.
-- While one of an employer's revisions is unsent, no newer one is made. The next handler that has work to do for that employer sends it first. Other employers aren't held up.
+- While one of an employer's revisions is unsent, no newer one is made. The next handler that has work to do for that employer sends it first. Other employers are held up by one wait at most in each call.
 - A trigger whose losses or modifier are too large to hold fails with `too_large`, and stays pending. If its claim is missing too, it fails with `claim_missing`. A plan's maximum stands in for a modifier that's too large, but its limits don't help losses that are.
 - Under a plan, a claim is cut to the claim limit, then split at the split point, then reduced if it's medical-only, and last limited with the rest of its accident.
 - Primary losses that are over an accident's limit become excess. Excess never becomes primary.

@@ -53,7 +53,7 @@ It prints `0.80 from 2026-07-01`. demo/main.stet adds a retry and a trigger that
 |-|-|
 | `record(trigger)` | Saves a trigger. A repeat does nothing, and the same id with other details fails. So does a trigger whose rating clashes with a pending one's. It needs only the store. |
 | `withdraw(employer, id)` | Withdraws a trigger that was recorded by mistake. A repeat does nothing. It needs only the store. |
-| `run_pending()` | Runs each pending trigger's handler once, and returns the outcomes. Call it again to retry those that failed. |
+| `run_pending()` | Runs each pending trigger once, and returns the outcomes. Call it again to retry those that failed. |
 | `pending_handlers()` | Returns those handlers, so that you choose when to call each one's `run()`. Use them inside `runs.keeping(() => …)`, with the providers around that. |
 | `run(employer, id)` | Runs one trigger, as from a job queue of your own, and returns its revision. |
 | `ledger_of(employer)` | Returns the employer's triggers and revisions, and which triggers were withdrawn. |
@@ -63,6 +63,16 @@ Each fails with a `Problem`, and is safe to repeat, even from several workers at
 Without a split plan, the modifier is `(Z × losses + (1 − Z) × expected) / expected`, rounded half up to two places, where Z is the rating's credibility. You give the window's first and last day with each rating, and both count as inside it. No revision applies before its rating's effective date.
 
 A rerate uses the current valuations, however late it runs. So a retroactive revision also backdates what changed after the window closed.
+
+### Stuck triggers
+Within one call of `run_pending`:
+- Once a send has failed, that revision isn't sent again.
+- Once a fetch has failed, that rating's claims aren't asked for again. The employer's other ratings still run.
+- Each trigger that this stops fails with that same problem, and stays pending.
+
+Each pending trigger still gets its outcome, in the order that the store lists them. The next call tries afresh, and so do `run` and a handler.
+
+**Each stuck employer or rating still costs one wait,** of up to 30 seconds, and those add up. So a 10-minute deadline can still pass behind 20 of them.
 
 ### When a rating's details change
 Triggers are for the same rating if they have the same employer and effective date. A new trigger is refused if that rating has a pending trigger with no revision yet, and with another window, expected losses, credibility or plan. The problem is `rating_clash(id)`, which names such a trigger, and nothing changes. Run or withdraw that one first. So the details that were recorded last win.

@@ -46,31 +46,34 @@ pub fn pending_handlers() -> List<Handler> fails Problem
 pub type Outcome = revised(Revision) | failed(Trigger, Problem)
 
 // Runs each pending trigger once. One that fails doesn't stop the rest, and stays pending unless it
-// has been withdrawn.
+// has been withdrawn. A send or a fetch that has failed isn't tried again until the next call.
 pub fn run_pending() -> List<Outcome> fails Problem
     uses LedgerStore, ClaimSystem, PolicySystems, tasks {
   claim LedgerStore.pending called
   claim succeeds == (last LedgerStore.pending returned :found(_))
   claim if succeeds {
     last LedgerStore.pending returned :found(listed)
-      and run.calls.size == listed.size
+      and run_with.calls.size == listed.size
       and result.size == listed.size
       and every at, outcome in result { outcome.is_for(listed[at]) }
   }
 
   // A Handler counts as a task, so using those here would rule out a provider that keeps state and
   // also waits.
-  load_pending().map(outcome_of)
+  var answers = Map<EmployerId, Answers>()
+  load_pending().map(trigger => {
+    outcome_of(edit answers.get_or_insert(trigger.rating.employer, Answers {}), trigger)
+  })
 }
 
-fn outcome_of(trigger: Trigger) -> Outcome {
+fn outcome_of(edit answers: Answers, trigger: Trigger) -> Outcome {
   claim result.is_for(trigger)
   claim match result {
-    :revised(revision) => run(trigger.rating.employer, trigger.id) returned revision
-    :failed(_, problem) => run(trigger.rating.employer, trigger.id) failed problem
+    :revised(revision) => run_with(_, trigger.rating.employer, trigger.id) returned revision
+    :failed(_, problem) => run_with(_, trigger.rating.employer, trigger.id) failed problem
   }
 
-  revision = run(trigger.rating.employer, trigger.id) catch problem {
+  revision = run_with(edit answers, trigger.rating.employer, trigger.id) catch problem {
     return :failed(trigger, problem)
   }
 

@@ -4,10 +4,11 @@ pub module
 
 must only panic explicitly
 
-part handlers, memory_store, ports
+part answers, handlers, memory_store, ports
 
 import runs
 import tasks
+import time { Date }
 import ./ledger as ledgers { add_revision, add_trigger, find_clash, mark_sent, mark_withdrawn }
 import ./losses
 import ./modifier
@@ -74,9 +75,9 @@ Problem is Shown {
   }
 }
 
-// A call that's added later can't go round the claims of `record`, `withdraw` and `run`.
-claim never uses LedgerStore.save except [record, withdraw, run]
-claim never uses PolicySystems.send except [run]
+// A call that's added later can't go round the claims of these.
+claim never uses LedgerStore.save except [record, withdraw, run, run_pending]
+claim never uses PolicySystems.send except [run, run_pending]
 
 // Saves a trigger, so that its handler can run later. Recording the same one again does nothing, so
 // a call that failed can be repeated.
@@ -261,6 +262,11 @@ pub fn run(employer: EmployerId, id: TriggerId) -> Revision fails Problem
     }
   }
 
+  var answers = Answers {}
+  run_with(edit answers, employer, id)
+}
+
+fn run_with(edit answers: Answers, employer: EmployerId, id: TriggerId) -> Revision {
   var seen_version = -1
   loop {
     invariant seen_version == -1
@@ -274,14 +280,14 @@ pub fn run(employer: EmployerId, id: TriggerId) -> Revision fails Problem
 
     // If another worker saved first, its work stands and this step's is dropped. So claims that
     // were fetched before its revision was made can't end up in a later one.
-    _ = save(next_step(ledger, id), ledger)
+    _ = save(next_step(edit answers, ledger, id), ledger)
     seen_version = ledger.version()
   }
 }
 
 // Sends the unsent revision, even if it's another trigger's, or else makes this trigger's. Returns
 // the ledger to save.
-fn next_step(ledger: Ledger, id: TriggerId) -> Ledger {
+fn next_step(edit answers: Answers, ledger: Ledger, id: TriggerId) -> Ledger {
   proved require ledger.triggers.has(id)
     and not ledger.is_finished(id)
     and not ledger.withdrawn.has(id)
@@ -290,10 +296,10 @@ fn next_step(ledger: Ledger, id: TriggerId) -> Ledger {
 
   var changed = copy ledger
   if ledger.unsent_revision() is some(revision) {
-    send(revision)
+    answers.send_once(revision)
     mark_sent(edit changed)
   } else {
-    claims = fetch_claims(ledger.triggers[id].rating)
+    claims = answers.claims_for(ledger.triggers[id])
     claim_id = ledger.triggers[id].event.claim_id()
     if not claims.has(claim_id) { fail Problem.claim_missing(claim_id) }
     if not add_revision(edit changed, id, claims) { fail Problem.too_large }

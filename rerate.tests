@@ -147,7 +147,7 @@ test "a handler does nothing until it's run, and can be run again" {
   })
 }
 
-test "a handler that fails doesn't hold up the others, and runs again the next time" {
+test "a trigger that fails doesn't hold up other ratings, and runs again the next time" {
   record(closing("T-1"))
   record(closing("T-2", "2027-02-01"))
   record(closing("T-1", employer: "bolt"))
@@ -156,12 +156,12 @@ test "a handler that fails doesn't hold up the others, and runs again the next t
   outcomes = run_pending()
   expect outcomes == [
     :failed(closing("T-1"), :claim_system_down("closed")),
-    :revised(ledger_of("acme").revisions["T-2"]),
+    :failed(closing("T-2", "2027-02-01"), :claim_system_down("closed")),
     :revised(ledger_of("bolt").revisions["T-1"]),
   ]
 
   retried = run_pending()
-  expect retried == [:revised(ledger_of("acme").revisions["T-1"])]
+  expect retried == ["T-1", "T-2"].map(id => Outcome.revised(ledger_of("acme").revisions[id]))
   expect run_pending() == [] and PolicySystems.received.size == 3
 }
 
