@@ -5,15 +5,19 @@ import rerate { ClaimSystem, LedgerStore, MemoryStore, PolicySystems }
 import runs
 import sim
 import tasks
-import ../samples { day, in_words, usual, usual_claims, usual_rating }
+import ../samples { claim_of, day, in_words, usual, usual_claims, usual_rating }
 
 const an_hour_ms = 3_600_000
 
-shared type ClaimFile { claims: Map<ClaimId, Claim> = usual_claims(), hangs_for: Rating? = none }
+shared type ClaimFile {
+  claims: Map<ClaimId, Claim> = usual_claims(),
+  delay_ms: Size = 0,
+  hangs_for: Rating? = none,
+}
 
 ClaimFile is ClaimSystem {
   fn current_claims(self, rating: Rating) -> ClaimSystem.current_claims {
-    if @hangs_for == rating { Sim.delay(an_hour_ms) }
+    Sim.delay(if @hangs_for == rating { an_hour_ms } else { @delay_ms })
     :found(@claims)
   }
 }
@@ -32,6 +36,7 @@ with LedgerStore = MemoryStore.new(), ClaimSystem = ClaimFile {}, PolicySystems 
 const next_term = Rating { ..usual_rating(), effective_date: day("2027-07-01") }
 const sends_are_down = "the policy systems are unavailable: it didn't answer"
 const claims_are_down = "the claim system is unavailable: it didn't answer"
+const c11_is_missing = "claim C-11 isn't among the rating's claims"
 const bolts_outcome = "bolt T-1: #1, 1.56"
 
 fn record_acmes(count: Size, claim_id: ClaimId = "C-1") {
@@ -121,4 +126,29 @@ test "during an outage, triggers still see what staff and other workers have don
     "acme T-3: #2, 1.56",
     "acme T-4: {sends_are_down}",
   ]
+}
+
+test "triggers that wait for their claim cost one fetch between them" {
+  record_acmes(300, "C-11")
+  rerate.record(usual("T-301"))
+  record_bolts()
+  ClaimSystem.delay_ms = 2_000
+  expect run_pending_within(7s)
+    == acmes_fail(300, c11_is_missing) + ["acme T-301: #1, 1.56", bolts_outcome]
+  expect ClaimSystem.current_claims.calls.size <= 3
+
+  ClaimSystem.claims["C-11"] = Claim { valuations: [] }
+  expect in_words(:revised(rerate.run("acme", "T-1"))) == "acme T-1: #2, 1.56"
+}
+
+test "a trigger that's ready fetches for itself, and those after it go by that later answer" {
+  for at, claim_id in ["C-11", "C-1", "C-11"] {
+    rerate.record(usual("T-{at + 1}", claim_id: claim_id))
+  }
+
+  ClaimSystem.current_claims.answer_next(:found(usual_claims()))
+  ClaimSystem.claims["C-2"] = claim_of(45_000_00)
+  ClaimSystem.claims["C-11"] = Claim { valuations: [] }
+  expect run_pending_within(1s)
+    == ["acme T-1: {c11_is_missing}", "acme T-2: #1, 1.16", "acme T-3: #2, 1.16"]
 }
