@@ -4,7 +4,7 @@
 import rerate { Claim, ClaimId, Outcome, Rating, Revision, Trigger }
 import rerate { ClaimSystem, LedgerStore, MemoryStore, PolicySystems }
 import tasks
-import ../samples { day, usual, usual_claims, usual_rating }
+import ../samples { claim_of, day, usual, usual_claims, usual_rating }
 
 type Employer = acme | bolt
 
@@ -13,16 +13,30 @@ table Term  | start: Str {
   next_year | "2027-07-01"
 }
 
-data Entry { employer: Employer, term: Term }
+table Subject | id: Str {
+  first       | "C-1"
+  second      | "C-2"
+  mistyped    | "C-11"
+}
+
+data Entry { employer: Employer, term: Term, subject: Subject }
+type Book = List<Entry> where it.size <= 24
 type Outage = refuses | never_answers
 
-type Trouble = sends(Employer, Outage) | fetches(Employer, Term, Outage)
+type Trouble =
+  | sends(Employer, Outage)
+  | fetches(Employer, Term, Outage)
+  | left_out(Employer, Term, Subject)
+  | too_large(Employer, Term)
+
+// With many more, nearly every rating would be down.
+type Troubles = List<Trouble> where it.size <= 4
 
 fn rating_for(employer: Employer, term: Term) -> Rating {
   Rating { ..usual_rating(employer.name), effective_date: day(term.start) }
 }
 
-fn Entry.trigger(self, id: Str) -> Trigger { usual(id, rating_for(@employer, @term)) }
+fn Entry.trigger(self, id: Str) -> Trigger { usual(id, rating_for(@employer, @term), @subject.id) }
 
 // Each trouble lasts throughout, and has a reason of its own.
 type Systems { troubles: List<Trouble> }
@@ -33,14 +47,22 @@ fn Outage.wait(self) {
 
 Systems is ClaimSystem {
   fn current_claims(self, rating: Rating) -> ClaimSystem.current_claims {
+    var claims = usual_claims()
     for trouble in @troubles {
-      if trouble is :fetches(employer, term, outage) and rating_for(employer, term) == rating {
-        outage.wait()
-        return :down("{trouble}")
+      match trouble {
+        :fetches(employer, term, outage) if rating_for(employer, term) == rating => {
+          outage.wait()
+          return :down("{trouble}")
+        }
+        :left_out(employer, term, subject) if rating_for(employer, term) == rating =>
+          _ = claims.swap_remove(subject.id)
+        :too_large(employer, term) if rating_for(employer, term) == rating =>
+          claims["C-3"] = claim_of(Int.max_value())
+        else => {}
       }
     }
 
-    :found(usual_claims())
+    :found(claims)
   }
 }
 
@@ -75,8 +97,8 @@ fn run_one_by_one() -> List<Outcome> {
 
 // Some of the troubles begin or end between the first call and the second.
 test "only a new revision earns another fetch or send, and each outcome is as if it ran alone" (
-  entries: List<Entry>,
-  troubles: [List<Trouble>; 2],
+  entries: Book,
+  troubles: [Troubles; 2],
 ) {
   expected = with LedgerStore = MemoryStore.new() {
     record_all(entries)
