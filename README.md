@@ -69,6 +69,7 @@ Within one call of `run_pending`:
 - Once a send has failed, that revision isn't sent again.
 - Once a fetch has failed, that rating's claims aren't asked for again. The employer's other ratings still run.
 - Each trigger that this stops fails with that same problem, and stays pending.
+- A rating's triggers that wait for their claims, or that are `too_large`, cost one fetch between them. Each goes by the rating's latest answer in that call. A trigger that's ready still fetches for itself.
 
 Each pending trigger still gets its outcome, in the order that the store lists them. The next call tries afresh, and so do `run` and a handler.
 
@@ -154,7 +155,7 @@ The three ports are in ports.stet. Each call has 30 seconds to answer. A provide
   - Never put an older ledger back, as from a backup, without its later revisions and withdrawals. Revision numbers would be used again, and the policy systems would ignore the new ones. A withdrawn trigger would be pending again.
   - Each call reads and writes the employer's whole ledger, so it slows as that grows. With JSON in memory, recording and running 1,000 triggers for one employer took 3 s, and 4,000 took 48 s.
 - **`ClaimSystem`** returns all the claims in a rating's experience period, as they are now and not from a copy that lags. Record a trigger only after its event shows there, since a trigger is rerated just once.
-  - A revision is made only if your answer has the claim that its trigger names, with exactly that id. Otherwise the run fails with `claim_missing(id)`, which reads `claim C-1 isn't among the rating's claims`. The trigger stays pending, uses up no revision number and holds up no other trigger. Its next run fetches the claims afresh. If the id was mistyped, withdraw the trigger.
+  - A revision is made only if your answer has the claim that its trigger names, with exactly that id. Otherwise the run fails with `claim_missing(id)`, which reads `claim C-1 isn't among the rating's claims`. The trigger stays pending, uses up no revision number and stops no other trigger. The next call fetches the claims afresh. If the id was mistyped, withdraw the trigger.
   - **Only the trigger's own claim is looked for.** The absence of any other goes unnoticed, and its losses are left out of the revision.
   - List a claim that has been struck from the experience with no valuations, as `Claim { valuations: [] }`. It counts as zero, and the rerate goes ahead.
   - A valuation counts whatever its date, so one with 2062 typed for 2026 outranks every later one. Correct the date in the claim system, and then record a new trigger.

@@ -299,10 +299,7 @@ fn next_step(edit answers: Answers, ledger: Ledger, id: TriggerId) -> Ledger {
     answers.send_once(revision)
     mark_sent(edit changed)
   } else {
-    claims = answers.claims_for(ledger.triggers[id])
-    claim_id = ledger.triggers[id].event.claim_id()
-    if not claims.has(claim_id) { fail Problem.claim_missing(claim_id) }
-    if not add_revision(edit changed, id, claims) { fail Problem.too_large }
+    answers.make_revision(edit changed, id)
   }
 
   changed
