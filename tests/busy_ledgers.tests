@@ -2,6 +2,7 @@
 
 import rerate { Claim, ClaimId, Rating, Revision }
 import rerate { ClaimSystem, LedgerStore, MemoryStore, PolicySystems }
+import runs
 import sim
 import tasks
 import ../samples { claim_of, in_words, usual, usual_claims, usual_rating }
@@ -82,4 +83,36 @@ test "claims that were fetched before another worker's revision are fetched agai
   })
 
   expect outcomes == ["acme T-0: #2, 1.16", "bolt T-0: #1, 1.16"] and received() == outcomes
+}
+
+type Other = a | b | c
+type Change = record(Other) | withdraw(Other)
+type Pause = Int where 0 <= it <= 3_000
+type Caller = by_id | by_handler | all_pending
+
+test "no record or withdrawal of another trigger, at any time, repeats a fetch or a send" (
+  changes: List<(Pause, Change)>,
+  caller: Caller,
+) {
+  rerate.record(usual("T-0"))
+  _ = tasks.all(
+    () => match caller {
+      :by_id => _ = rerate.run("acme", "T-0")
+      :by_handler => runs.keeping(() => { _ = rerate.pending_handlers()[0].run() })
+      :all_pending => _ = rerate.run_pending()
+    },
+    () => {
+      _ = tasks.sleep(1s)
+      for (pause_ms, change) in changes {
+        _ = tasks.sleep(1ms * pause_ms)
+        match change {
+          :record(id) => rerate.record(usual(id.name))
+          :withdraw(id) => rerate.withdraw("acme", id.name) catch :unknown_trigger {}
+        }
+      }
+    },
+  )
+
+  expect ClaimSystem.current_claims.calls.size == 1 and received() == ["acme T-0: #1, 1.56"]
+  expect rerate.ledger_of("acme").is_finished("T-0")
 }

@@ -1,7 +1,7 @@
 // Draws books of triggers that are stuck in any mix of ways, and checks that running all that's
 // pending never asks the claim or policy systems again for nothing.
 
-import rerate { Claim, ClaimId, Outcome, Rating, Revision, Trigger }
+import rerate { Claim, ClaimId, Ledger, Outcome, Rating, Revision, Trigger }
 import rerate { ClaimSystem, LedgerStore, MemoryStore, PolicySystems }
 import tasks
 import ../samples { claim_of, day, usual, usual_claims, usual_rating }
@@ -28,6 +28,8 @@ type Trouble =
   | fetches(Employer, Term, Outage)
   | left_out(Employer, Term, Subject)
   | too_large(Employer, Term)
+  | saving_revisions(Employer)
+  | saving_as_sent(Employer)
 
 // With many more, nearly every rating would be down.
 type Troubles = List<Trouble> where it.size <= 4
@@ -79,6 +81,25 @@ Systems is PolicySystems {
   }
 }
 
+Systems is LedgerStore {
+  forward load, pending
+
+  fn save(self, ledger: Ledger, expected_version: Int) -> LedgerStore.save {
+    for trouble in @troubles {
+      is_refused = match trouble {
+        :saving_revisions(employer) =>
+          employer.name == ledger.employer and ledger.unsent is not none
+        :saving_as_sent(employer) => employer.name == ledger.employer and ledger.unsent is none
+        else => false
+      }
+
+      if is_refused { return :down("{trouble}") }
+    }
+
+    LedgerStore.save(ledger, expected_version)
+  }
+}
+
 fn record_all(entries: [Entry]) {
   for at, entry in entries { rerate.record(entry.trigger("T-{at}")) }
 }
@@ -104,14 +125,17 @@ test "only a new revision earns another fetch or send, and each outcome is as if
     record_all(entries)
     troubles.map(now => {
       systems = Systems { troubles: now }
-      with ClaimSystem = systems, PolicySystems = systems { run_one_by_one() }
+      with LedgerStore = systems, ClaimSystem = systems, PolicySystems = systems {
+        run_one_by_one()
+      }
     })
   }
 
   with LedgerStore = MemoryStore.new() {
     record_all(entries)
     for round, now in troubles {
-      with ClaimSystem = Systems { troubles: now }, PolicySystems = Systems { troubles: now } {
+      systems = Systems { troubles: now }
+      with LedgerStore = systems, ClaimSystem = systems, PolicySystems = systems {
         earlier = all_revisions()
         (fetches_before, sends_before) =
           (ClaimSystem.current_claims.calls.size, PolicySystems.send.calls.size)
@@ -123,8 +147,13 @@ test "only a new revision earns another fetch or send, and each outcome is as if
         made = all_revisions().filter(revision => not earlier.has(revision))
         fetched = ClaimSystem.current_claims.calls[fetches_before..].map(call => call.args.rating)
         for rating in fetched {
+          // A revision that the store refused may have had a fetch of its own, but only one.
+          is_any_unsaved = expected[round].any(
+            outcome => outcome is :failed(trigger, :store_down(_)) and trigger.rating == rating
+          )
           expect fetched.count(other => other == rating)
-            <= 1 + made.count(revision => revision.trigger.rating == rating)
+            <= (if is_any_unsaved { 2 } else { 1 })
+              + made.count(revision => revision.trigger.rating == rating)
         }
       }
     }
