@@ -60,6 +60,8 @@ It prints `0.80 from 2026-07-01`. demo/main.stet adds a retry and a trigger that
 
 Each fails with a `Problem`, and is safe to repeat, even from several workers at once. If your task is canceled or reaches its own deadline, the problem is `canceled`, and the work may or may not have been saved.
 
+Recording or withdrawing other triggers doesn't make a run fetch or send again. It fetches again only if the employer has got another revision meanwhile, since that may be from newer valuations.
+
 Without a split plan, the modifier is `(Z × losses + (1 − Z) × expected) / expected`, rounded half up to two places, where Z is the rating's credibility. You give the window's first and last day with each rating, and both count as inside it. No revision applies before its rating's effective date.
 
 A rerate uses the current valuations, however late it runs. So a retroactive revision also backdates what changed after the window closed.
@@ -70,6 +72,7 @@ Within one call of `run_pending`:
 - Once a fetch has failed, that rating's claims aren't asked for again. The employer's other ratings still run.
 - Each trigger that this stops fails with that same problem, and stays pending.
 - A rating's triggers that wait for their claims, or that are `too_large`, cost one fetch between them. Each goes by the rating's latest answer in that call. A trigger that's ready still fetches for itself.
+- If the store fails a save, the next trigger carries on from the same claims or accepted send, and doesn't ask again.
 
 Each pending trigger still gets its outcome, in the order that the store lists them. The next call tries afresh, and so do `run` and a handler.
 

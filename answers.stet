@@ -5,25 +5,35 @@ part of rerate
 // What they've answered about one employer. This lasts for one call, so the next tries afresh. A
 // rating is known by its effective date.
 type Answers {
+  accepted: Revision? = none,
   failed_sends: Map<Revision, Problem> = Map(),
   failed_fetches: Map<Date, Problem> = Map(),
 
   // The latest claims of each rating whose claims have stopped a trigger.
   stuck_on: Map<Date, Map<ClaimId, Claim>> = Map(),
+
+  // The claims that last gave each rating a revision, in case that wasn't saved.
+  revised_from: Map<Date, Fetch> = Map(),
 }
 
-// Sends the revision, unless that has already failed.
+// A rating's claims, and how many revisions its employer had just before they were fetched.
+type Fetch { rating: Rating, claims: Map<ClaimId, Claim>, revision_count: Size }
+
+// Sends the revision, unless that has already succeeded or failed.
 fn Answers.send_once(edit self, revision: Revision) {
+  if @accepted == revision { return }
   if @failed_sends.get(revision) is some(problem) { fail problem }
 
   send(revision) catch problem {
     @failed_sends[revision] = problem
     fail problem
   }
+
+  @accepted = revision
 }
 
-// Adds the trigger's revision to the ledger. An earlier trigger's fetch can show that this one is
-// stuck too, but if it isn't, the claims are fetched again so that they're current.
+// Adds the trigger's revision to the ledger. Claims that stopped an earlier trigger can show that
+// this one is stuck too, but no revision is made from those, since they may no longer be current.
 fn Answers.make_revision(edit self, edit ledger: Ledger, id: TriggerId) {
   trigger = ledger.triggers[id]
   date = trigger.rating.effective_date
@@ -34,14 +44,32 @@ fn Answers.make_revision(edit self, edit ledger: Ledger, id: TriggerId) {
     fail why_unusable(latest, claim_id)
   }
 
-  claims = fetch_claims(trigger.rating) catch problem {
+  fetch = @fetch_once(ledger, trigger.rating)
+  is_revised = fetch.claims.has(claim_id) and add_revision(edit ledger, id, fetch.claims)
+  if not is_revised or @stuck_on.has(date) { @stuck_on[date] = fetch.claims }
+  if not is_revised { fail why_unusable(fetch.claims, claim_id) }
+  @revised_from[date] = fetch
+}
+
+// Fetches the rating's claims, unless they're still here from a revision that wasn't saved.
+fn Answers.fetch_once(edit self, ledger: Ledger, rating: Rating) -> Fetch {
+  date = rating.effective_date
+
+  // If there's been a revision since, it may be from newer valuations, which these mustn't replace.
+  if @revised_from.swap_remove(date) is some(earlier)
+      and earlier.rating == rating
+      and earlier.revision_count == ledger.revisions.size {
+    return earlier
+  }
+
+  fetch_after(ledger, rating) catch problem {
     @failed_fetches[date] = problem
     fail problem
   }
+}
 
-  is_revised = claims.has(claim_id) and add_revision(edit ledger, id, claims)
-  if not is_revised or @stuck_on.has(date) { @stuck_on[date] = claims }
-  if not is_revised { fail why_unusable(claims, claim_id) }
+fn fetch_after(loaded: Ledger, rating: Rating) -> Fetch {
+  Fetch { rating, claims: fetch_claims(rating), revision_count: loaded.revisions.size }
 }
 
 // Why these claims gave no revision for a trigger that names this one.

@@ -77,6 +77,8 @@ fn outcome_of(edit answers: Answers, trigger: Trigger) -> Outcome {
     return :failed(trigger, problem)
   }
 
+  // Otherwise a call would hold on to every employer's claims.
+  answers.revised_from = Map()
   :revised(revision)
 }
 

@@ -278,8 +278,7 @@ fn run_with(edit answers: Answers, employer: EmployerId, id: TriggerId) -> Revis
     if ledger.withdrawn.has(id) { fail Problem.withdrawn }
     if ledger.is_finished(id) { return ledger.revisions[id] }
 
-    // If another worker saved first, its work stands and this step's is dropped. So claims that
-    // were fetched before its revision was made can't end up in a later one.
+    // If another call saved first, its work stands, and this step is worked out again from there.
     _ = save(next_step(edit answers, ledger, id), ledger)
     seen_version = ledger.version()
   }
