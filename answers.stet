@@ -35,6 +35,9 @@ fn Answers.send_once(edit self, revision: Revision) {
 // Adds the trigger's revision to the ledger. Claims that stopped an earlier trigger can show that
 // this one is stuck too, but no revision is made from those, since they may no longer be current.
 fn Answers.make_revision(edit self, edit ledger: Ledger, id: TriggerId) {
+  proved require ledger.triggers.has(id) and not ledger.revisions.has(id)
+  proved require ledger.unsent is none and not ledger.withdrawn.has(id)
+
   trigger = ledger.triggers[id]
   date = trigger.rating.effective_date
   claim_id = trigger.event.claim_id()
@@ -69,6 +72,12 @@ fn Answers.fetch_once(edit self, ledger: Ledger, rating: Rating) -> Fetch {
 }
 
 fn fetch_after(loaded: Ledger, rating: Rating) -> Fetch {
+  claim if succeeds {
+    result.rating == rating
+      and result.revision_count == loaded.revisions.size
+      and is_latest(rating, result.claims)
+  }
+
   Fetch { rating, claims: fetch_claims(rating), revision_count: loaded.revisions.size }
 }
 

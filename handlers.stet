@@ -49,6 +49,10 @@ pub type Outcome = revised(Revision) | failed(Trigger, Problem)
 // has been withdrawn. A send or a fetch that has failed isn't tried again until the next call.
 pub fn run_pending() -> List<Outcome> fails Problem
     uses LedgerStore, ClaimSystem, PolicySystems, tasks {
+  claim before PolicySystems.send(revision) { is_due(revision) }
+  claim before fetch_after(loaded, rating) { is_counted_afresh(loaded, rating) }
+  claim before LedgerStore.save(changed, version) { is_next_step(changed, version, Answers {}) }
+
   claim LedgerStore.pending called
   claim succeeds == (last LedgerStore.pending returned :found(_))
   claim if succeeds {
@@ -60,10 +64,18 @@ pub fn run_pending() -> List<Outcome> fails Problem
 
   // A Handler counts as a task, so using those here would rule out a provider that keeps state and
   // also waits.
-  var answers = Map<EmployerId, Answers>()
-  load_pending().map(trigger => {
-    outcome_of(edit answers.get_or_insert(trigger.rating.employer, Answers {}), trigger)
-  })
+  var answers = Map<EmployerId, Answers>(), outcomes = List<Outcome>()
+  triggers = load_pending()
+  for done, trigger in triggers {
+    invariant every _, kept in answers { kept.are_genuine(Answers {}) }
+    invariant run_with.calls.size == done and outcomes.size == done
+    invariant every at, outcome in outcomes { outcome.is_for(triggers[at]) }
+
+    edit own = answers.get_or_insert(trigger.rating.employer, Answers {})
+    outcomes.push(outcome_of(edit own, trigger))
+  }
+
+  outcomes
 }
 
 fn outcome_of(edit answers: Answers, trigger: Trigger) -> Outcome {

@@ -1,17 +1,18 @@
 // Proves the rules that span many calls and workers. This file is only here for its proofs.
 //
 // A World is one employer's part of the three ports, behaving as ports.stet asks. Its methods are
-// all that a worker can do to them, and what each requires is what `record`, `withdraw` and `run`
-// claim before they make that call. The methods may come in any order, any number of times, so this
-// covers any number of workers, and any call that's late, lost, repeated or followed by a crash.
+// all that a worker can do to them, and what each requires is what `record`, `withdraw`, `run` and
+// `run_pending` claim before they make that call. The methods may come in any order, any number of
+// times, so this covers any number of workers, and any call that's late, lost, repeated or followed
+// by a crash.
 
 import json
 import ./ledger { Ledger }
 import ./losses { Claim, ClaimId }
 import ./revision { EmployerId, Rating, Revision, Trigger, TriggerId }
 
-// An answer of the claim system's, and the version that was in the store at that moment.
-type Fetch { claims: Map<ClaimId, Claim>, version: Int }
+// An answer of the claim system's, and how many revisions were in the store at that moment.
+type Fetch { claims: Map<ClaimId, Claim>, revision_count: Size }
 
 pub type World {
   stored: Ledger,
@@ -25,15 +26,15 @@ pub type World {
   claim @history.size == @stored.version() + 1 and identical(@history[@history.size - 1], @stored)
   claim every version, past in @history { past.version() == version and keeps(@stored, past) }
 
-  claim every fetch in @fetches { fetch.version <= @stored.version() }
+  claim every fetch in @fetches { fetch.revision_count <= @stored.revisions.size }
   claim every at, fetch in @fetches {
-    every earlier in 0..at { @fetches[earlier].version <= fetch.version }
+    every earlier in 0..at { @fetches[earlier].revision_count <= fetch.revision_count }
   }
 
   claim every id, revision in @stored.revisions {
     @sources.get(id) is some(source)
       and source < @fetches.size
-      and @fetches[source].version < @stored.version()
+      and @fetches[source].revision_count < @stored.revisions.size
       and revision.is_based_on(@fetches[source].claims)
   }
   claim every id, revision in @stored.revisions {
@@ -109,15 +110,15 @@ pub fn World.save_withdrawal(edit self, loaded: Size, changed: Ledger, id: Trigg
 }
 
 pub fn World.fetch(edit self, claims: Map<ClaimId, Claim>) {
-  @fetches.push(Fetch { claims, version: @stored.version() })
+  @fetches.push(Fetch { claims, revision_count: @stored.revisions.size })
 }
 
 pub fn World.save_revision(edit self, loaded: Size, changed: Ledger, id: TriggerId, source: Size) {
   proved require loaded < @history.size and source < @fetches.size
   proved require changed.adds_revision(@history[loaded], id, @fetches[source].claims)
 
-  // The fetch came after the load, so the store had got at least as far as that version.
-  proved require @fetches[source].version >= loaded
+  // The fetch came after a load that had as many revisions as this one, so the store had them then.
+  proved require @fetches[source].revision_count >= @history[loaded].revisions.size
 
   if @history[loaded].version() != @stored.version() { return }
   @stored = changed

@@ -4,7 +4,7 @@ pub module
 
 must only panic explicitly
 
-part answers, handlers, memory_store, ports
+part answers, handlers, memory_store, ports, run_rules
 
 import runs
 import tasks
@@ -192,86 +192,47 @@ pub fn withdraw(employer: EmployerId, id: TriggerId) fails Problem uses LedgerSt
 // it. This is safe to repeat after any failure or crash, and to call from several workers at once.
 pub fn run(employer: EmployerId, id: TriggerId) -> Revision fails Problem
     uses LedgerStore, ClaimSystem, PolicySystems, tasks {
-  // Only a revision that's already in the store is sent, so a retry can't send a different one.
-  claim before PolicySystems.send(revision) {
-    last LedgerStore.load(_) returned :found(stored) and stored.unsent_revision() == revision
-  }
-
-  // A save only adds to the ledger that was just loaded, and asks to replace just that version.
-  claim before LedgerStore.save(changed, expected_version) {
-    last LedgerStore.load(_) returned :found(stored)
-      and changed.follows(stored)
-      and expected_version == stored.version()
-  }
-
-  // A revision is only saved as sent once the policy systems have accepted it, and a new one is
-  // made from claims that were fetched for its rating since the latest load.
-  claim before LedgerStore.save(changed, _) {
-    last LedgerStore.load(_) returned :found(stored)
-      and if stored.unsent_revision() is some(due) {
-        changed.marks_sent(stored)
-          and any PolicySystems.send(sent) returned :accepted { sent == due }
-      } else {
-        after LedgerStore.load(_) returned _ {
-          any ClaimSystem.current_claims(rating) returned :found(claims) {
-            stored.triggers.get(id)?.rating == rating and changed.adds_revision(stored, id, claims)
-          }
-        }
-      }
-  }
-
-  claim if succeeds {
-    last LedgerStore.load(_) returned :found(stored)
-      and stored.employer == employer
-      and stored.is_finished(id)
-      and stored.revisions[id] == result
-  }
-
-  // Once it finds its trigger withdrawn, it says so, unless that ledger can't be trusted.
-  claim if last LedgerStore.load(_) returned :found(stored) and stored.withdrawn.has(id) {
-    fails (:withdrawn | :wrong_ledger)
-  }
-
-  // It never fails without cause. So a trigger is only called unknown on the store's word.
   claim before LedgerStore.load(asked) { asked == employer }
-  claim if fails problem {
-    match problem {
-      :unknown_trigger => last LedgerStore.load(_) returned :missing
-        or (last LedgerStore.load(_) returned :found(stored) and not stored.triggers.has(id))
-      :withdrawn => last LedgerStore.load(_) returned :found(stored) and stored.withdrawn.has(id)
-      :claim_missing(missing) => last LedgerStore.load(_) returned :found(stored)
-        and stored.triggers.get(id) is some(trigger)
-        and not stored.revisions.has(id)
-        and missing == trigger.event.claim_id()
-        and last ClaimSystem.current_claims(rating) returned :found(claims)
-        and rating == trigger.rating
-        and not claims.has(missing)
-      :too_large => last LedgerStore.load(_) returned :found(stored)
-        and stored.triggers.get(id) is some(trigger)
-        and last ClaimSystem.current_claims(_) returned :found(claims)
-        and claims.has(trigger.event.claim_id())
-        and revise(trigger, claims, 1) is none
-      :claim_system_down(_) =>
-        last ClaimSystem.current_claims(_) returned answer and answer is not :found(_)
-      :policy_systems_down(_) =>
-        last PolicySystems.send(_) returned answer and answer is not :accepted
-      :canceled => is_stores_fault(problem, employer)
-        or last ClaimSystem.current_claims(_) returned :canceled
-        or last PolicySystems.send(_) returned :canceled
-      else => is_stores_fault(problem, employer)
-    }
-  }
+  claim before PolicySystems.send(revision) { is_due(revision) }
+  claim before fetch_after(loaded, rating) { is_counted_afresh(loaded, rating) }
+  claim before LedgerStore.save(changed, version) { is_next_step(changed, version, Answers {}) }
+  claim before LedgerStore.save(changed, _) { changed.unsent is none or changed.unsent == id }
+  claim if succeeds { is_stored_as_sent(result, employer, id) }
+  claim if is_found_withdrawn(id) { fails (:withdrawn | :wrong_ledger) }
+  claim if fails problem { has_cause(problem, employer, id) }
 
   var answers = Answers {}
   run_with(edit answers, employer, id)
 }
 
+// Does what `run` does, but goes by these answers where it can, and adds to them.
 fn run_with(edit answers: Answers, employer: EmployerId, id: TriggerId) -> Revision {
+  claim before LedgerStore.load(asked) { asked == employer }
+  claim before PolicySystems.send(revision) { is_due(revision) }
+  claim before fetch_after(loaded, rating) { is_counted_afresh(loaded, rating) }
+  claim before LedgerStore.save(changed, version) { is_next_step(changed, version, old answers) }
+  claim before LedgerStore.save(changed, _) { changed.unsent is none or changed.unsent == id }
+  claim if succeeds { is_stored_as_sent(result, employer, id) }
+  claim if is_found_withdrawn(id) { fails (:withdrawn | :wrong_ledger) }
+  claim if identical(old answers, Answers {}) and fails problem { has_cause(problem, employer, id) }
+  claim answers.are_genuine(old answers)
+
   var seen_version = -1
   loop {
     invariant seen_version == -1
       or (last LedgerStore.save(_, version) returned (:saved | :conflict)
         and version == seen_version)
+    invariant answers.are_genuine(old answers)
+
+    // On its own, a run ends at its first setback, so it only ever fails on a fresh answer.
+    invariant if identical(old answers, Answers {}) {
+      answers.failed_sends.is_empty()
+        and answers.failed_fetches.is_empty()
+        and answers.stuck_on.is_empty()
+        and every date, fetch in answers.revised_from {
+          fetch.rating.effective_date == date and is_latest(fetch.rating, fetch.claims)
+        }
+    }
 
     ledger = load(employer, newer_than: seen_version)
     if not ledger.triggers.has(id) { fail Problem.unknown_trigger }
