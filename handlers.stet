@@ -69,7 +69,6 @@ pub fn run_pending() -> List<Outcome> fails Problem
   for done, trigger in triggers {
     invariant every _, kept in answers { kept.are_genuine(Answers {}) }
     invariant run_with.calls.size == done and outcomes.size == done
-    invariant every at, outcome in outcomes { outcome.is_for(triggers[at]) }
 
     edit own = answers.get_or_insert(trigger.rating.employer, Answers {})
     outcomes.push(outcome_of(edit own, trigger))

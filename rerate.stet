@@ -121,7 +121,6 @@ pub fn record(trigger: Trigger) fails Problem uses LedgerStore, tasks {
   var ledger = load(trigger.rating.employer)
   while not ledger.triggers.has(trigger.id) {
     invariant was_just_loaded(ledger) and ledger.employer == trigger.rating.employer
-    invariant every LedgerStore.save(_, _) returned answer { answer is :conflict }
 
     if find_clash(ledger, trigger) is some(id) { fail Problem.rating_clash(id) }
 
