@@ -75,7 +75,7 @@ fn fetch_after(loaded: Ledger, rating: Rating) -> Fetch {
   claim if succeeds {
     result.rating == rating
       and result.revision_count == loaded.revisions.size
-      and is_latest(rating, result.claims)
+      and result.is_latest_for(rating.effective_date)
   }
 
   Fetch { rating, claims: fetch_claims(rating), revision_count: loaded.revisions.size }

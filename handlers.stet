@@ -62,16 +62,23 @@ pub fn run_pending() -> List<Outcome> fails Problem
       and every at, outcome in result { outcome.is_for(listed[at]) }
   }
 
+  triggers = load_pending()
+
+  // An employer's answers may hold all its claims, so they're dropped after its last trigger.
+  var last_at = Map<EmployerId, Int>()
+  for at, trigger in triggers { last_at[trigger.rating.employer] = at }
+
   // A Handler counts as a task, so using those here would rule out a provider that keeps state and
   // also waits.
   var answers = Map<EmployerId, Answers>(), outcomes = List<Outcome>()
-  triggers = load_pending()
   for done, trigger in triggers {
     invariant every _, kept in answers { kept.are_genuine(Answers {}) }
     invariant run_with.calls.size == done and outcomes.size == done
 
-    edit own = answers.get_or_insert(trigger.rating.employer, Answers {})
+    employer = trigger.rating.employer
+    var own = answers.swap_remove(employer) else Answers {}
     outcomes.push(outcome_of(edit own, trigger))
+    if last_at.get(employer) != done { answers[employer] = own }
   }
 
   outcomes
@@ -88,8 +95,6 @@ fn outcome_of(edit answers: Answers, trigger: Trigger) -> Outcome {
     return :failed(trigger, problem)
   }
 
-  // Otherwise a call would hold on to every employer's claims.
-  answers.revised_from = Map()
   :revised(revision)
 }
 

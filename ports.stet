@@ -48,6 +48,7 @@ fn load(employer: EmployerId, newer_than: Int = -1) -> Ledger {
   }
 
   claim if succeeds { was_just_loaded(result) }
+  claim if last LedgerStore.load(_) returned :found(_) { succeeds or fails :wrong_ledger }
   claim LedgerStore.load called
   claim before LedgerStore.load(asked) { asked == employer }
   claim if fails problem {

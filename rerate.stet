@@ -225,12 +225,8 @@ fn run_with(edit answers: Answers, employer: EmployerId, id: TriggerId) -> Revis
 
     // On its own, a run ends at its first setback, so it only ever fails on a fresh answer.
     invariant if identical(old answers, Answers {}) {
-      answers.failed_sends.is_empty()
-        and answers.failed_fetches.is_empty()
-        and answers.stuck_on.is_empty()
-        and every date, fetch in answers.revised_from {
-          fetch.rating.effective_date == date and is_latest(fetch.rating, fetch.claims)
-        }
+      answers.stop_nothing()
+        and every date, fetch in answers.revised_from { fetch.is_latest_for(date) }
     }
 
     ledger = load(employer, newer_than: seen_version)
@@ -239,7 +235,8 @@ fn run_with(edit answers: Answers, employer: EmployerId, id: TriggerId) -> Revis
     if ledger.is_finished(id) { return ledger.revisions[id] }
 
     // If another call saved first, its work stands, and this step is worked out again from there.
-    _ = save(next_step(edit answers, ledger, id), ledger)
+    // If this one did, the claims that it kept are outdated, and only take up memory.
+    if save(next_step(edit answers, ledger, id), ledger) { answers.revised_from = Map() }
     seen_version = ledger.version()
   }
 }
@@ -251,7 +248,23 @@ fn next_step(edit answers: Answers, ledger: Ledger, id: TriggerId) -> Ledger {
     and not ledger.is_finished(id)
     and not ledger.withdrawn.has(id)
 
-  claim if succeeds { result.follows(ledger) }
+  claim before PolicySystems.send(revision) { ledger.unsent_revision() == revision }
+  claim before fetch_after(loaded, rating) {
+    identical(loaded, ledger) and rating.employer == ledger.employer
+  }
+
+  claim if succeeds { is_step(result, ledger, old answers) }
+  claim if succeeds { result.unsent is none or result.unsent == id }
+  claim answers.are_genuine(old answers)
+  claim if succeeds and (old answers).stop_nothing() { answers.stop_nothing() }
+  claim if succeeds
+      and every date, fetch in (old answers).revised_from { fetch.rating.effective_date == date } {
+    every date, fetch in answers.revised_from {
+      fetch.is_latest_for(date)
+        or ((old answers).has_kept(date, fetch)
+          and ClaimSystem.current_claims(fetch.rating) never called)
+    }
+  }
 
   var changed = copy ledger
   if ledger.unsent_revision() is some(revision) {

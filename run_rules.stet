@@ -12,14 +12,19 @@ spec fn is_counted_afresh(ledger: Ledger, rating: Rating) -> Bool {
   was_just_loaded(ledger) and ledger.employer == rating.employer
 }
 
-// A save only adds to the ledger that was just loaded, and asks to replace just that version. A
-// revision is only saved as sent once the policy systems have accepted it. A new one is made from
-// claims that were fetched for its rating, when the ledger already had as many revisions as now.
-// An answer among `earlier` counts too, so the public calls claim this with none.
+// A save is one step on from the ledger that was just loaded, and asks to replace just that
+// version.
 spec fn is_next_step(changed: Ledger, version: Int, earlier: Answers) -> Bool {
   last LedgerStore.load(_) returned :found(stored)
-    and changed.follows(stored)
     and version == stored.version()
+    and is_step(changed, stored, earlier)
+}
+
+// A revision is only marked as sent once the policy systems have accepted it. A new one is made
+// from claims that were fetched for its rating, when the ledger already had as many revisions as
+// now. An answer among `earlier` counts too, so the public calls claim this with none.
+spec fn is_step(changed: Ledger, stored: Ledger, earlier: Answers) -> Bool {
+  changed.follows(stored)
     and if stored.unsent_revision() is some(due) {
       changed.marks_sent(stored) and (was_accepted(due) or earlier.accepted == due)
     } else {
@@ -44,8 +49,16 @@ spec fn Answers.are_genuine(self, earlier: Answers) -> Bool {
   (if @accepted is some(revision) { was_accepted(revision) or earlier.accepted == revision })
     and every date, fetch in @revised_from {
       (any fetch_after(_, _) returned made { identical(made, fetch) })
-        or (earlier.revised_from.has(date) and identical(earlier.revised_from[date], fetch))
+        or earlier.has_kept(date, fetch)
     }
+}
+
+spec fn Answers.has_kept(self, date: Date, fetch: Fetch) -> Bool {
+  @revised_from.has(date) and identical(@revised_from[date], fetch)
+}
+
+spec fn Answers.stop_nothing(self) -> Bool {
+  @failed_sends.is_empty() and @failed_fetches.is_empty() and @stuck_on.is_empty()
 }
 
 spec fn is_stored_as_sent(revision: Revision, employer: EmployerId, id: TriggerId) -> Bool {
@@ -59,9 +72,10 @@ spec fn is_found_withdrawn(id: TriggerId) -> Bool {
   last LedgerStore.load(_) returned :found(stored) and stored.withdrawn.has(id)
 }
 
-// These are the claims that the latest fetch for this rating gave.
-spec fn is_latest(rating: Rating, claims: Map<ClaimId, Claim>) -> Bool {
-  last ClaimSystem.current_claims(rating) returned :found(listed) and identical(listed, claims)
+spec fn Fetch.is_latest_for(self, date: Date) -> Bool {
+  @rating.effective_date == date
+    and last ClaimSystem.current_claims(@rating) returned :found(listed)
+    and identical(listed, @claims)
 }
 
 // A run never fails without cause. So a trigger is only called unknown on the store's word.
