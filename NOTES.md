@@ -1,7 +1,7 @@
 # Notes
 
 ## Open questions
-1. **Is it right to refuse to withdraw a trigger whose revision is made but unsent?** It's still pending, and the ticket lets staff withdraw a pending trigger. But the policy systems may have its revision already, if their answer was lost, or another worker may be sending it. So a withdrawal couldn't promise that nothing is sent for it (rule 15), and freeing its number could have two revisions share one (rule 8). It fails with `already_revised`, the revision goes out, and staff record a correction. To do better, the policy systems would need a way to take a revision back.
+None.
 
 ## Rules that must always hold
 1. An employer's losses are the sum, in cents, of each claim's latest incurred amount minus its recoveries. A claim never counts for less than zero, so a large recovery on one can't cancel another.
@@ -21,6 +21,8 @@
 15. Once a withdrawal has succeeded, that trigger is never pending again, and nothing is sent for it. So a trigger is never both withdrawn and revised, even in a ledger that's read back from the store.
 16. A withdrawal touches only the trigger that it names, and one that's refused changes nothing.
 17. Of two triggers for one rating, with different rating details, the one that was recorded earlier never gets the later revision. The exception is a pair that was stored before such clashes were refused.
+18. A call waits no longer on the claim and policy systems for a rating's many stuck triggers than for a few.
+19. A trigger whose revision is made can't be withdrawn, even if it's unsent. The policy systems may have it already, so a withdrawal couldn't keep rules 8 and 15.
 
 ## Other rules
 - Of two valuations of a claim on one day, the later in the list counts.
@@ -37,6 +39,7 @@
 - After an upgrade, it's enough that an older program builds with the small changes that README.md gives.
 - A revision is sent even if the modifier is unchanged, since its date may differ from the last one's.
 - While one of an employer's revisions is unsent, no newer one is made. The next handler that has work to do for that employer sends it first. Other employers are held up by one wait at most in each call.
+- Once a rating's fetch has failed in a call, its later triggers with no revision fail with that outage, even one that an earlier answer showed to be waiting for its claim.
 - A trigger whose losses or modifier are too large to hold fails with `too_large`, and stays pending. If its claim is missing too, it fails with `claim_missing`. A plan's maximum stands in for a modifier that's too large, but its limits don't help losses that are.
 - Under a plan, a claim is cut to the claim limit, then split at the split point, then reduced if it's medical-only, and last limited with the rest of its accident.
 - Primary losses that are over an accident's limit become excess. Excess never becomes primary.

@@ -54,7 +54,7 @@ It prints `0.80 from 2026-07-01`. demo/main.stet adds a retry and a trigger that
 | `record(trigger)` | Saves a trigger. A repeat does nothing, and the same id with other details fails. So does a trigger whose rating clashes with a pending one's. It needs only the store. |
 | `withdraw(employer, id)` | Withdraws a trigger that was recorded by mistake. A repeat does nothing. It needs only the store. |
 | `run_pending()` | Runs each pending trigger once, and returns the outcomes. Call it again to retry those that failed. |
-| `pending_handlers()` | Returns those handlers, so that you choose when to call each one's `run()`. Use them inside `runs.keeping(() => …)`, with the providers around that. |
+| `pending_handlers()` | Returns a handler for each pending trigger, so that you choose when to call each one's `run()`. Use them inside `runs.keeping(() => …)`, with the providers around that. |
 | `run(employer, id)` | Runs one trigger, as from a job queue of your own, and returns its revision. |
 | `ledger_of(employer)` | Returns the employer's triggers and revisions, and which triggers were withdrawn. |
 
@@ -99,7 +99,9 @@ A withdrawal that's refused changes nothing:
 | `already_revised` | Its revision has been made, but isn't known to have been accepted. The policy systems may have it all the same, so the trigger stays pending and its revision goes out. |
 | `already_finished` | The policy systems have accepted its revision. |
 
-After either of the last two, record a correction, whose revision follows the mistaken one. After `store_down` or `canceled`, the withdrawal may or may not have been saved, so repeat it.
+After either of the last two, record a correction, whose revision follows the mistaken one. **A correction doesn't undo a mistaken backdating.** If the mistaken revision went back to the effective date and the correction applies from a later day, the days between stay revised, and staff must put that right in the policy systems.
+
+After `store_down` or `canceled`, the withdrawal may or may not have been saved, so repeat it.
 
 **If you used the package before it had withdrawals:**
 - Your ledgers still read, and one with nothing withdrawn is written as before.
@@ -167,7 +169,7 @@ The three ports are in ports.stet. Each call has 30 seconds to answer. A provide
   - A trigger that's dated after its rating's term still gets its revision. If that applies from a day after the term, accept it and change nothing.
 
 ## What's proved
-These hold for every input, as long as memory lasts and nothing is canceled. They don't say that a call ends, or how soon. A call tries again whenever another saves that employer's ledger first, with no limit on the tries.
+These hold for every input, as long as memory lasts and nothing is canceled. They don't say that a call ends, or how soon. A call loads and saves again whenever another saves that employer's ledger first, with no limit on the tries.
 
 **The amounts and dates**
 - The losses are the sum, over the claims that your claim system lists, of each one's latest incurred amount minus its recoveries. No claim counts for less than zero. The losses are refused only if they don't fit in 64 bits.
@@ -182,28 +184,33 @@ These hold for every input, as long as memory lasts and nothing is canceled. The
 - A ledger reads back from its JSON unchanged.
 
 **One call, whatever your providers answer**
-- Only `record`, `withdraw` and `run` save, and only `run` sends. Each save asks to replace the version that was just loaded, and makes one change to it. It adds the trigger, or withdraws it, or adds a revision from claims that were fetched since that load and include its trigger's own, or marks as sent a revision that the policy systems accepted.
-- `run` sends only the unsent revision of the ledger that it just loaded, and returns only one that's stored as sent. `record` succeeds only if the store confirmed that it has the trigger.
+- Only `record`, `withdraw`, `run` and `run_pending` save, and only the last two send. Each save asks to replace the version that was just loaded, and makes one change to it. It adds the trigger, or withdraws it, or adds a revision, or marks as sent a revision that the policy systems accepted.
+- A new revision's claims include its trigger's own. They were fetched for its rating in that call, when the ledger already had as many revisions as the version that it's added to.
+- `run` and `run_pending` send only the unsent revision of the ledger that they just loaded. `run` returns only one that's stored as sent. `record` succeeds only if the store confirmed that it has the trigger.
+- `record` never saves a trigger that clashes with one that has no revision and isn't withdrawn. `rating_clash` names such a trigger, and never answers a repeat or a reused id. Nothing has been saved when it refuses.
 - `withdraw` succeeds only if the store confirmed that the trigger is withdrawn. It's the only call that withdraws one, and it leaves every other trigger, and every revision, as it was. It saves nothing for a trigger that's already withdrawn, and nothing has been saved when it refuses.
 - If `run` finds its trigger withdrawn, it fails with `withdrawn`, or with `wrong_ledger` if the store's answer was outdated or another employer's.
 - An outage never passes for an empty ledger. `ledger_of` returns what the store answered, and a trigger is only called unknown if the store said that it isn't there.
 - `record`, `withdraw` and `run` fail only for the reason that their `Problem` gives, and never just because another worker saved first. But whether a call that got no answer is reported as `canceled` or as an outage is only tested.
-- `claim_missing` names the trigger's claim, which the latest fetch for its rating lacked. `too_large` comes only if that claim was there.
-- `pending_handlers` returns a handler for each trigger that the store lists. `run_pending` runs that many handlers, returns an outcome for each, and names the right trigger in each failure. Both fail just when the store doesn't give its whole list. That calling a handler runs its own trigger is only tested.
+- From `run`, `claim_missing` names the trigger's claim, which the latest fetch for its rating lacked. `too_large` comes only if that claim was there.
+- `pending_handlers` returns a handler for each trigger that the store lists. `run_pending` makes that many runs, and returns an outcome for each of those triggers, in their order. Both fail just when the store doesn't give its whole list. That calling a handler runs its own trigger is only tested, and so is which problem `run_pending` gives a trigger.
 - `Ledger.pending` lists just the triggers that are neither finished nor withdrawn. `MemoryStore` loads what it saved, saves just when the version matches, and lists just the pending triggers.
 
 **Many calls.** proved.stet has a model of one employer's store, claim system and policy systems. Any number of workers make the saves and sends above, in any order, and any of those may be late, lost or repeated. In that model:
 - A trigger has at most one revision, which is applied at most once.
 - Each revision that's applied was made from claims that include its trigger's own.
 - Of two revisions that are applied, the later was made from claims that were fetched later.
+- Of two triggers for one rating with different details, the one that was recorded earlier never has its revision applied later.
 - A trigger that was saved stays pending until its revision has been applied, or it's withdrawn.
 - A trigger that was ever saved as withdrawn is never pending again, and nothing for it reaches the policy systems, before or after.
 
-The model starts from an empty ledger. It assumes that every worker runs this version of the package, and that your providers do what's asked of them above. It counts a revision as applied even if you set it aside, or it starts after the term. Its steps restate the claims of `record`, `withdraw` and `run`, and no proof checks that they match, so change them together.
+The model starts from an empty ledger. It assumes that every worker runs this version of the package, and that your providers do what's asked of them above. It counts a revision as applied even if you set it aside, or it starts after the term. Its steps restate the claims of `record`, `withdraw`, `run` and `run_pending`, and no proof checks that they match, so change them together.
 
 ## What's only tested
-- Those five rules on the real code, and that each trigger that isn't withdrawn does get its revision once the systems are back and its claim is listed. Simulations try races, lost replies and crashes with up to two employers and five triggers. Generated steps for three employers are compared with a plain model.
-- That `Handler.run` does what `run` does for the handler's trigger, and so that each `:revised` outcome of `run_pending` is for the right trigger. The function that a handler holds is proved to do so, but a proof can't follow the call to it.
+- Those six rules on the real code, and that each trigger that isn't withdrawn does get its revision once the systems are back and its claim is listed. Simulations try races, lost replies and crashes with up to two employers and five triggers. Generated steps for three employers are compared with a plain model.
+- That `Handler.run` does what `run` does for the handler's trigger. The function that a handler holds is proved to do so, but a proof can't follow the call to it.
+- All that's said under "Stuck triggers", and that other triggers' records and withdrawals don't repeat a fetch or a send. Generated mixes of outages, missing claims and refused saves are compared with running each trigger alone, and their fetches and sends are counted.
+- That a program builds with providers that use Postgres, HTTP or a child process, and keep state.
 - That a cancel or your own deadline is reported as `canceled`, and a slow system as down. A test stops the work during each call in turn.
 - That the order of the claims doesn't change a plan's figures. Generated claims and plans are also compared with a plain version.
 - Which texts `Credibility.read` and `Modifier.read` accept, and that a ledger's JSON keeps its present field names.
