@@ -1,23 +1,10 @@
 import tasks
 import ./samples { claim_of, closing, day, one_claim }
+import ./tests/fakes { FakeClaims, FakePolicies }
 
-shared type FakeClaims { claims: Map<ClaimId, Claim> = one_claim(6_000_00) }
-
-FakeClaims is ClaimSystem {
-  fn current_claims(self, _rating: Rating) -> ClaimSystem.current_claims { :found(@claims) }
-}
-
-// This keeps repeats too, so that a test sees everything that was sent.
-shared type FakePolicies { received: List<Revision> = [] }
-
-FakePolicies is PolicySystems {
-  fn send(edit self, revision: Revision) -> PolicySystems.send {
-    @received.push(revision)
-    :accepted
-  }
-}
-
-with LedgerStore = MemoryStore.new(), ClaimSystem = FakeClaims {}, PolicySystems = FakePolicies {}
+with LedgerStore = MemoryStore.new(),
+  ClaimSystem = FakeClaims { claims: one_claim(6_000_00) },
+  PolicySystems = FakePolicies {}
 
 test "recording a trigger twice keeps it once" {
   record(closing("T-1"))

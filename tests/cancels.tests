@@ -5,6 +5,7 @@ import rerate { Problem, Rating, Revision }
 import sim
 import tasks
 import ../samples { closing, one_claim }
+import ./fakes { FakePolicies }
 
 type SlowClaims {}
 
@@ -15,16 +16,7 @@ SlowClaims is ClaimSystem {
   }
 }
 
-shared type Inbox { received: List<Revision> = [] }
-
-Inbox is PolicySystems {
-  fn send(edit self, revision: Revision) -> PolicySystems.send {
-    @received.push(revision)
-    :accepted
-  }
-}
-
-with LedgerStore = MemoryStore.new(), ClaimSystem = SlowClaims {}, PolicySystems = Inbox {}
+with LedgerStore = MemoryStore.new(), ClaimSystem = SlowClaims {}, PolicySystems = FakePolicies {}
 
 test "a shutdown during a fetch isn't blamed on the claim system" {
   rerate.record(closing("T-1"))

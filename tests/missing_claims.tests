@@ -4,25 +4,13 @@ import json
 import rerate { Claim, ClaimId, Ledger, Rating, Revision, Trigger }
 import rerate { ClaimSystem, LedgerStore, MemoryStore, PolicySystems }
 import ../samples { claim_of, day, rating_of }
+import ./fakes { FakeClaims, FakePolicies }
 
-shared type ClaimFile { claims: Map<ClaimId, Claim> = Map() }
+with LedgerStore = MemoryStore.new(),
+  ClaimSystem = FakeClaims { claims: Map() },
+  PolicySystems = FakePolicies {}
 
-ClaimFile is ClaimSystem {
-  fn current_claims(self, _rating: Rating) -> ClaimSystem.current_claims { :found(@claims) }
-}
-
-fn ClaimFile.list(edit self, claims: [(ClaimId, Claim)]) { @claims = Map.of_pairs(claims) }
-
-shared type Inbox { received: List<Revision> = [] }
-
-Inbox is PolicySystems {
-  fn send(edit self, revision: Revision) -> PolicySystems.send {
-    @received.push(revision)
-    :accepted
-  }
-}
-
-with LedgerStore = MemoryStore.new(), ClaimSystem = ClaimFile {}, PolicySystems = Inbox {}
+fn list_claims(claims: [(ClaimId, Claim)]) { ClaimSystem.claims = Map.of_pairs(claims) }
 
 const c1: (ClaimId, Claim) = ("C-1", claim_of(35_000_00, [10_000_00]))
 const c2: (ClaimId, Claim) = ("C-2", claim_of(95_000_00))
@@ -56,7 +44,7 @@ fn pending() -> List<Trigger> { rerate.ledger_of("acme").pending() }
 
 // Makes T-1's revision from both claims, while the policy systems are down.
 fn leave_t1_unsent() {
-  ClaimSystem.list([c1, c2])
+  list_claims([c1, c2])
   rerate.record(t1)
   PolicySystems.send.answer_next(:down("closed"))
   expect rerate.run("acme", "T-1") fails :policy_systems_down(_)
@@ -68,27 +56,27 @@ test "a trigger waits while no claims are listed, and is rerated once they are" 
   expect run("T-1") == "claim C-1 isn't among the rating's claims"
   expect PolicySystems.received == [] and pending() == [t1]
 
-  ClaimSystem.list([c1, c2])
+  list_claims([c1, c2])
   expect run("T-1") == "#1: 12000000 cents, 1.56, back to 2026-07-01"
   expect PolicySystems.received.size == 1 and pending() == []
 }
 
 test "a closing or a recovery needs a claim with exactly its id" {
   trigger = Trigger { ..t1, event: each(:claim_closed("C-1"), :recovery_received("C-1")) }
-  ClaimSystem.list([c2, (each("c-1", "C-1 ", "C-10", "C-", ""), c1.1)])
+  list_claims([c2, (each("c-1", "C-1 ", "C-10", "C-", ""), c1.1)])
   rerate.record(trigger)
   expect run("T-1") == "claim C-1 isn't among the rating's claims"
   expect PolicySystems.received == [] and pending() == [trigger]
 }
 
 test "a struck claim is listed with no valuations, and counts as zero" {
-  ClaimSystem.list([c2, ("C-1", Claim { valuations: [] })])
+  list_claims([c2, ("C-1", Claim { valuations: [] })])
   rerate.record(t1)
   expect run("T-1") == "#1: 9500000 cents, 1.36, back to 2026-07-01"
 }
 
 test "losses that really are zero still give the lowest modifier" {
-  ClaimSystem.list([("C-1", claim_of(35_000_00, [40_000_00]))])
+  list_claims([("C-1", claim_of(35_000_00, [40_000_00]))])
   rerate.record(t1)
   expect run("T-1") == "#1: 0 cents, 0.60, back to 2026-07-01"
 }
@@ -102,20 +90,20 @@ test "a waiting trigger uses up no number, and holds up no other trigger" {
     date: day("2027-02-01"),
   })
 
-  ClaimSystem.list([c2])
+  list_claims([c2])
   expect run_pending() == [
     "T-1 claim C-1 isn't among the rating's claims",
     "T-2 #1: 9500000 cents, 1.36, forward from 2027-02-01",
   ]
 
-  ClaimSystem.list([c1, c2])
+  list_claims([c1, c2])
   expect run_pending() == ["T-1 #2: 12000000 cents, 1.56, back to 2026-07-01"]
 }
 
 test "a stored revision is sent, whatever the claim system now lists" {
   leave_t1_unsent()
   stored = rerate.ledger_of("acme").revisions["T-1"]
-  ClaimSystem.list([])
+  list_claims([])
   expect run("T-1") == "#1: 12000000 cents, 1.56, back to 2026-07-01"
   expect PolicySystems.received == [stored]
 }
@@ -130,11 +118,11 @@ test "a trigger whose claim is missing still sends another's unsent revision" {
 }
 
 test "a missing claim is reported before losses that are too large" {
-  ClaimSystem.list([c2, ("C-3", claim_of(Int.max_value()))])
+  list_claims([c2, ("C-3", claim_of(Int.max_value()))])
   rerate.record(t1)
   expect run("T-1") == "claim C-1 isn't among the rating's claims"
 
-  ClaimSystem.list([c1, c2, ("C-3", claim_of(Int.max_value()))])
+  list_claims([c1, c2, ("C-3", claim_of(Int.max_value()))])
   expect rerate.run("acme", "T-1") fails :too_large
 }
 
@@ -146,7 +134,7 @@ test "a revision that was once stored without its claim still reads, and stands"
     + `"number":1,"losses":0,"modifier":0.60,"is_retroactive":true,"applies_from":"2026-07-01"}}}`
   expect LedgerStore.save(json.decode<Ledger>(stored.replace("TRIGGER", trigger)), 0) is :saved
 
-  if each(false, true) { ClaimSystem.list([c1, c2]) }
+  if each(false, true) { list_claims([c1, c2]) }
   expect run("T-1") == "#1: 0 cents, 0.60, back to 2026-07-01"
   expect PolicySystems.received == [] and pending() == []
 }

@@ -1,25 +1,14 @@
 // Records triggers for one rating whose details don't agree.
 
 import json
-import rerate { Claim, ClaimId, Ledger, Rating, Revision, Trigger, Window }
+import rerate { Claim, Ledger, Rating, Trigger, Window }
 import rerate { ClaimSystem, LedgerStore, MemoryStore, PolicySystems }
 import tasks
-import ../samples { acme_plan, claim_of, day, in_words, one_claim }
-import ../samples { usual, usual_claims, usual_rating }
+import ../samples { acme_plan, day, in_words, one_claim }
+import ../samples { usual, usual_rating }
+import ./fakes { FakeClaims, FakePolicies }
 
-shared type ClaimFile { claims: Map<ClaimId, Claim> = usual_claims() }
-
-ClaimFile is ClaimSystem {
-  fn current_claims(self, _rating: Rating) -> ClaimSystem.current_claims { :found(@claims) }
-}
-
-type AcceptAll {}
-
-AcceptAll is PolicySystems {
-  fn send(self, _revision: Revision) -> PolicySystems.send { :accepted }
-}
-
-with LedgerStore = MemoryStore.new(), ClaimSystem = ClaimFile {}, PolicySystems = AcceptAll {}
+with LedgerStore = MemoryStore.new(), ClaimSystem = FakeClaims {}, PolicySystems = FakePolicies {}
 
 const with_plan = Rating { ..usual_rating(), plan: acme_plan }
 const doubled = Rating { ..usual_rating(), expected_losses: 100_000_00 }

@@ -1,7 +1,7 @@
 // Draws books of triggers that are stuck in any mix of ways, and checks that running all that's
 // pending never asks the claim or policy systems again for nothing.
 
-import rerate { Claim, ClaimId, Ledger, Outcome, Rating, Revision, Trigger }
+import rerate { Ledger, Outcome, Rating, Revision, Trigger }
 import rerate { ClaimSystem, LedgerStore, MemoryStore, PolicySystems }
 import tasks
 import ../samples { claim_of, day, usual, usual_claims, usual_rating }

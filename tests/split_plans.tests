@@ -1,26 +1,12 @@
 // Rerates Acme under a split plan, with only what an importing program can see.
 
 import json
-import rerate { Claim, ClaimId, Ledger, Modifier, Rating, Revision, SplitPlan, Trigger }
+import rerate { Claim, Ledger, Modifier, Rating, Revision, SplitPlan, Trigger }
 import rerate { ClaimSystem, LedgerStore, MemoryStore, PolicySystems }
 import ../samples { acme_plan, claim_of, closing, day, from_accident, listed, medical, rating_of }
+import ./fakes { FakeClaims, FakePolicies }
 
-shared type ClaimFile { claims: Map<ClaimId, Claim> = Map() }
-
-ClaimFile is ClaimSystem {
-  fn current_claims(self, _rating: Rating) -> ClaimSystem.current_claims { :found(@claims) }
-}
-
-shared type Inbox { received: List<Revision> = [] }
-
-Inbox is PolicySystems {
-  fn send(edit self, revision: Revision) -> PolicySystems.send {
-    @received.push(revision)
-    :accepted
-  }
-}
-
-with LedgerStore = MemoryStore.new(), ClaimSystem = ClaimFile {}, PolicySystems = Inbox {}
+with LedgerStore = MemoryStore.new(), ClaimSystem = FakeClaims {}, PolicySystems = FakePolicies {}
 
 const two_claims: List<Claim> = [claim_of(35_000_00, [10_000_00]), claim_of(95_000_00)]
 

@@ -1,29 +1,13 @@
 // Withdraws triggers, with only what an importing program can see.
 
 import json
-import rerate { Claim, ClaimId, EmployerId, Ledger, Problem, Rating, Revision, Trigger }
+import rerate { EmployerId, Ledger, Problem, Rating, Revision, Trigger }
 import rerate { ClaimSystem, LedgerStore, MemoryStore, PolicySystems }
 import runs
 import ../samples { claim_of, closing, day, listed, rating_of }
+import ./fakes { FakeClaims, FakePolicies }
 
-shared type ClaimFile {
-  claims: Map<ClaimId, Claim> = listed([claim_of(35_000_00, [10_000_00]), claim_of(95_000_00)]),
-}
-
-ClaimFile is ClaimSystem {
-  fn current_claims(self, _rating: Rating) -> ClaimSystem.current_claims { :found(@claims) }
-}
-
-shared type Inbox { received: List<Revision> = [] }
-
-Inbox is PolicySystems {
-  fn send(edit self, revision: Revision) -> PolicySystems.send {
-    @received.push(revision)
-    :accepted
-  }
-}
-
-with LedgerStore = MemoryStore.new(), ClaimSystem = ClaimFile {}, PolicySystems = Inbox {}
+with LedgerStore = MemoryStore.new(), ClaimSystem = FakeClaims {}, PolicySystems = FakePolicies {}
 
 fn t1(employer: EmployerId = "acme") -> Trigger {
   rating = Rating { ..rating_of(employer), expected_losses: 50_000_00, credibility: 0.4 }
