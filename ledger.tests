@@ -1,12 +1,13 @@
-import ./samples { closing, one_claim }
+import ./revision { Rating }
+import ./samples { closing, one_claim, usual_rating }
 
 // T-1 is finished, T-2's revision is unsent, and T-3 has none yet.
 fn busy_ledger() -> Ledger {
   var ledger = Ledger.new("acme")
   for id in ["T-1", "T-2", "T-3"] { add_trigger(edit ledger, closing(id)) }
-  _ = add_revision(edit ledger, "T-1", one_claim(6_000_00))
+  _ = add_revision(edit ledger, "T-1", one_claim(25_000_00))
   mark_sent(edit ledger)
-  _ = add_revision(edit ledger, "T-2", one_claim(4_000_00))
+  _ = add_revision(edit ledger, "T-2", one_claim(12_500_00))
   ledger
 }
 
@@ -66,7 +67,8 @@ test "a ledger that was stored earlier still reads" {
     + `}}`
 
   var ledger = Ledger.new("acme")
-  add_trigger(edit ledger, closing("T-1"))
+  rating = Rating { ..usual_rating(), expected_losses: 10_000_00, credibility: 0.5 }
+  add_trigger(edit ledger, closing("T-1", rating))
   _ = add_revision(edit ledger, "T-1", one_claim(6_000_00))
   expect json.decode<Ledger>(stored) == ledger and ledger.version() == 2
 }
@@ -82,12 +84,12 @@ test "JSON that breaks a ledger's rules is refused" {
     (`"number":1`, `"number":0`),
     (`"modifier":0.80`, `"modifier":0.81`),
     (`"modifier":0.80`, `"modifier":-1.08`),
-    (`"losses":600000`, `"losses":700000`),
-    (`"losses":600000`, `"losses":9223372036854775807`),
-    (`"expected_losses":1000000`, `"expected_losses":2000000`),
-    (`"expected_losses":1000000`, `"expected_losses":0`),
-    (`"credibility":0.5000`, `"credibility":0.6000`),
-    (`"credibility":0.5000`, `"credibility":1.4000`),
+    (`"losses":2500000`, `"losses":2600000`),
+    (`"losses":2500000`, `"losses":9223372036854775807`),
+    (`"expected_losses":5000000`, `"expected_losses":6000000`),
+    (`"expected_losses":5000000`, `"expected_losses":0`),
+    (`"credibility":0.4000`, `"credibility":0.6000`),
+    (`"credibility":0.4000`, `"credibility":1.4000`),
   )
   saved = json.encode(busy_ledger())
   expect saved.contains(right)

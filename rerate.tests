@@ -1,9 +1,9 @@
 import tasks
-import ./samples { claim_of, closing, day, one_claim }
+import ./samples { claim_of, closing, day, one_claim, usual_rating }
 import ./tests/fakes { FakeClaims, FakePolicies }
 
 with LedgerStore = MemoryStore.new(),
-  ClaimSystem = FakeClaims { claims: one_claim(6_000_00) },
+  ClaimSystem = FakeClaims { claims: one_claim(25_000_00) },
   PolicySystems = FakePolicies {}
 
 test "recording a trigger twice keeps it once" {
@@ -14,10 +14,10 @@ test "recording a trigger twice keeps it once" {
 }
 
 test "an id can't be reused with other details, except by another employer" {
-  record(closing("T-1", "2027-02-01"))
-  expect record(closing("T-1", "2026-09-15")) fails :id_reused
-  expect ledger_of("acme").pending() == [closing("T-1", "2027-02-01")]
-  expect record(closing("T-1", employer: "bolt")) succeeds
+  record(closing("T-1", date: "2027-02-01"))
+  expect record(closing("T-1", date: "2026-09-15")) fails :id_reused
+  expect ledger_of("acme").pending() == [closing("T-1", date: "2027-02-01")]
+  expect record(closing("T-1", usual_rating("bolt"))) succeeds
 }
 
 test "recording fails if the store doesn't confirm the save" {
@@ -45,9 +45,9 @@ test "triggers that are recorded at the same time are all kept" {
 
 test "a run uses the claims as they are then, and sends the revision" {
   record(Trigger { ..closing("T-1"), event: :recovery_received("C-1") })
-  ClaimSystem.claims["C-1"] = claim_of(6_000_00, [2_000_00])
+  ClaimSystem.claims["C-1"] = claim_of(25_000_00, [12_500_00])
   revision = run("acme", "T-1")
-  expect revision.losses == 4_000_00 and revision.modifier == 0.70
+  expect revision.losses == 12_500_00 and revision.modifier == 0.70
   expect revision.is_retroactive and revision.applies_from == day("2026-07-01")
   expect PolicySystems.received == [revision] and ledger_of("acme").pending() == []
 }
@@ -68,7 +68,7 @@ test "a retry sends the same revision, even if the claims have changed" {
 
   ClaimSystem.claims = one_claim(0)
   revision = run("acme", "T-1")
-  expect revision.losses == 6_000_00
+  expect revision.losses == 25_000_00
   expect PolicySystems.send.calls.map(call => call.args.revision) == [revision, revision]
 }
 
@@ -77,17 +77,17 @@ test "an unsent revision goes out before a newer one is made" {
   PolicySystems.send.answer_next(:timed_out)
   expect run("acme", "T-1") fails :policy_systems_down(_)
 
-  ClaimSystem.claims = one_claim(2_000_00)
+  ClaimSystem.claims = one_claim(12_500_00)
   _ = run("acme", "T-2")
   _ = run("acme", "T-1")
-  expect PolicySystems.received.map(sent => (sent.number, sent.modifier)) == [(1, 0.80), (2, 0.60)]
+  expect PolicySystems.received.map(sent => (sent.number, sent.modifier)) == [(1, 0.80), (2, 0.70)]
 }
 
 test "nothing is sent without all the claims" {
   record(closing("T-1"))
   ClaimSystem.current_claims.answer_next(each(:down("closed"), :cut_short(:found(Map()))))
   expect run("acme", "T-1") fails :claim_system_down(_)
-  expect PolicySystems.received == [] and run("acme", "T-1").losses == 6_000_00
+  expect PolicySystems.received == [] and run("acme", "T-1").losses == 25_000_00
 }
 
 test "nothing is sent until it's saved" {
@@ -127,23 +127,23 @@ test "a handler does nothing until it's run, and can be run again" {
     expect handlers.map(handler => handler.trigger) == [closing("T-1")]
     expect ClaimSystem.current_claims never called
 
-    ClaimSystem.claims = one_claim(4_000_00)
+    ClaimSystem.claims = one_claim(12_500_00)
     revision = handlers[0].run()
-    expect revision.losses == 4_000_00 and handlers[0].run() == revision
+    expect revision.losses == 12_500_00 and handlers[0].run() == revision
     expect PolicySystems.received == [revision] and pending_handlers().is_empty()
   })
 }
 
 test "a trigger that fails doesn't hold up other ratings, and runs again the next time" {
   record(closing("T-1"))
-  record(closing("T-2", "2027-02-01"))
-  record(closing("T-1", employer: "bolt"))
+  record(closing("T-2", date: "2027-02-01"))
+  record(closing("T-1", usual_rating("bolt")))
   ClaimSystem.current_claims.answer_next(:down("closed"))
 
   outcomes = run_pending()
   expect outcomes == [
     :failed(closing("T-1"), :claim_system_down("closed")),
-    :failed(closing("T-2", "2027-02-01"), :claim_system_down("closed")),
+    :failed(closing("T-2", date: "2027-02-01"), :claim_system_down("closed")),
     :revised(ledger_of("bolt").revisions["T-1"]),
   ]
 
@@ -180,10 +180,10 @@ fn run_all_either_way() -> List<Outcome> {
 
 test "each handler runs its own trigger, whatever its date or employer" {
   triggers = [
-    closing("T-1", "9999-12-31"),
-    closing("T-2", "0000-01-01"),
-    closing("T-1", "2028-01-01", employer: "bolt"),
-    closing("T-2", "2026-09-15", employer: "bolt"),
+    closing("T-1", date: "9999-12-31"),
+    closing("T-2", date: "0000-01-01"),
+    closing("T-1", usual_rating("bolt"), date: "2028-01-01"),
+    closing("T-2", usual_rating("bolt"), date: "2026-09-15"),
   ]
   for trigger in triggers { record(trigger) }
 

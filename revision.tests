@@ -1,13 +1,13 @@
-import ./samples { claim_of, closing, day, listed, one_claim, rating_of, valued }
+import ./samples { claim_of, closing, day, listed, one_claim, usual_rating, valued }
 import ./tests/plain_plan { PlainClaim, rate_plainly }
 
 fn revised(trigger: Trigger) -> Revision {
-  revise(trigger, one_claim(6_000_00), 1) else panic("those losses are small")
+  revise(trigger, one_claim(25_000_00), 1) else panic("those losses are small")
 }
 
 // Whether a trigger on this date is retroactive, and when its revision applies from.
 fn timing(date: Str) -> (Bool, Text) {
-  revision = revised(closing("T-1", date))
+  revision = revised(closing("T-1", date: date))
   (revision.is_retroactive, "{revision.applies_from}")
 }
 
@@ -23,20 +23,20 @@ test timing {
 
 test "a revision has the losses and their modifier" {
   revision = revised(closing("T-1"))
-  expect revision.losses == 6_000_00 and revision.modifier == 0.80
+  expect revision.losses == 25_000_00 and revision.modifier == 0.80
 }
 
 test "a window can open after the effective date, and last one day" {
   window = Window { first_day: day("2026-08-10"), last_day: day("2026-08-10") }
-  rating = Rating { ..rating_of("acme"), window }
+  rating = Rating { ..usual_rating(), window }
   (date, applies_from) =
     each(("2026-08-09", "2026-08-09"), ("2026-08-10", "2026-07-01"), ("2026-08-11", "2026-08-11"))
-  expect revised(Trigger { ..closing("T-1", date), rating }).applies_from == day(applies_from)
+  expect revised(closing("T-1", rating, date: date)).applies_from == day(applies_from)
 }
 
 test "there's no revision if the modifier is too large to hold" {
-  rating = Rating { ..rating_of("acme"), expected_losses: 1 }
-  expect revise(Trigger { ..closing("T-1"), rating }, one_claim(Int.max_value()), 1) is none
+  rating = Rating { ..usual_rating(), expected_losses: 1 }
+  expect revise(closing("T-1", rating), one_claim(Int.max_value()), 1) is none
 }
 
 // With amounts this small and so few ids, claims often share an accident and reach its limits.
@@ -66,8 +66,8 @@ fn Terms.trigger(self) -> Trigger {
   }
 
   credibility = max(@weights[0], @weights[1])
-  rating = Rating { ..rating_of("acme"), expected_losses: @amounts[3] + 1, credibility, plan }
-  Trigger { ..closing("T-1"), rating }
+  rating = Rating { ..usual_rating(), expected_losses: @amounts[3] + 1, credibility, plan }
+  closing("T-1", rating)
 }
 
 test "a plan's figures agree with a plain version" (

@@ -29,21 +29,6 @@ pub fn from_accident(id: Str, incurred: Cents) -> Claim {
   Claim { ..claim_of(incurred), accident_id: id }
 }
 
-// The window is the second half of 2026. Each $1,000 of losses adds 0.05 to a modifier of 0.50.
-pub fn rating_of(employer: EmployerId) -> Rating {
-  Rating {
-    employer,
-    effective_date: day("2026-07-01"),
-    window: Window { first_day: day("2026-07-01"), last_day: day("2026-12-31") },
-    expected_losses: 10_000_00,
-    credibility: 0.5,
-  }
-}
-
-pub fn closing(id: TriggerId, date: Str = "2026-09-15", employer: EmployerId = "acme") -> Trigger {
-  Trigger { id, rating: rating_of(employer), event: :claim_closed("C-1"), date: day(date) }
-}
-
 pub const acme_plan = SplitPlan {
   split_point: 15_000_00,
   claim_limit: 200_000_00,
@@ -51,17 +36,31 @@ pub const acme_plan = SplitPlan {
   excess_credibility: 0.1,
 }
 
-// The README's rating, for which `usual_claims` give 1.56.
+// The README's rating, whose window is the second half of 2026. Each $12,500 of losses adds 0.10 to
+// a modifier of 0.60.
 pub fn usual_rating(employer: EmployerId = "acme") -> Rating {
-  Rating { ..rating_of(employer), expected_losses: 50_000_00, credibility: 0.4 }
+  Rating {
+    employer,
+    effective_date: day("2026-07-01"),
+    window: Window { first_day: day("2026-07-01"), last_day: day("2026-12-31") },
+    expected_losses: 50_000_00,
+    credibility: 0.4,
+  }
 }
 
+// These come to $120,000. That gives the usual rating 1.56, or 1.20 under `acme_plan`.
 pub fn usual_claims() -> Map<ClaimId, Claim> {
   listed([claim_of(35_000_00, [10_000_00]), claim_of(95_000_00)])
 }
 
-pub fn usual(id: TriggerId, rating: Rating = usual_rating(), claim_id: ClaimId = "C-1") -> Trigger {
-  Trigger { id, rating, event: :claim_closed(claim_id), date: day("2026-09-15") }
+// The trigger for a claim that has closed.
+pub fn closing(
+  id: TriggerId,
+  rating: Rating = usual_rating(),
+  claim_id: ClaimId = "C-1",
+  date: Str = "2026-09-15",
+) -> Trigger {
+  Trigger { id, rating, event: :claim_closed(claim_id), date: day(date) }
 }
 
 // A trigger's outcome in words, such as "acme T-1: #1, 1.56".

@@ -5,7 +5,7 @@ import rerate { ClaimSystem, LedgerStore, MemoryStore, PolicySystems }
 import runs
 import sim
 import tasks
-import ../samples { claim_of, in_words, usual, usual_claims, usual_rating }
+import ../samples { claim_of, closing, in_words, usual_claims, usual_rating }
 
 // This reads the claims at once, and then takes its time to answer.
 shared type ClaimFile { claims: Map<ClaimId, Claim> = usual_claims(), delay_ms: Size = 2_000 }
@@ -35,14 +35,14 @@ fn received() -> List<Text> { PolicySystems.received.map(sent => in_words(:revis
 fn keep_recording() {
   for n in 1..=600 {
     if tasks.sleep(1s) is not :woke { return }
-    rerate.record(usual("T-{n}")) catch :canceled { return }
+    rerate.record(closing("T-{n}")) catch :canceled { return }
   }
 }
 
 // Runs Acme's and Bolt's T-0 while triggers arrive. `meanwhile` starts during Acme's fetch.
 fn run_both(meanwhile: concurrent fn()) -> List<Text> {
   sim.set_max_delay(0ms)
-  for employer in ["acme", "bolt"] { rerate.record(usual("T-0", usual_rating(employer))) }
+  for employer in ["acme", "bolt"] { rerate.record(closing("T-0", usual_rating(employer))) }
 
   started = Clock.monotonic()
   (outcomes, _) = tasks.race(
@@ -75,7 +75,7 @@ test "a trigger that's withdrawn during its fetch gets no revision" {
 test "claims that were fetched before another worker's revision are fetched again" {
   outcomes = run_both(() => {
     ClaimSystem.claims["C-2"] = claim_of(45_000_00)
-    rerate.record(usual("N-1"))
+    rerate.record(closing("N-1"))
     with ClaimSystem = ClaimFile { claims: ClaimSystem.claims, delay_ms: 0 },
         PolicySystems = Desk { delay_ms: 0 } {
       expect in_words(:revised(rerate.run("acme", "N-1"))) == "acme N-1: #1, 1.16"
@@ -94,7 +94,7 @@ test "no record or withdrawal of another trigger, at any time, repeats a fetch o
   changes: List<(Pause, Change)>,
   caller: Caller,
 ) {
-  rerate.record(usual("T-0"))
+  rerate.record(closing("T-0"))
   _ = tasks.all(
     () => match caller {
       :by_id => _ = rerate.run("acme", "T-0")
@@ -106,7 +106,7 @@ test "no record or withdrawal of another trigger, at any time, repeats a fetch o
       for (pause_ms, change) in changes {
         _ = tasks.sleep(1ms * pause_ms)
         match change {
-          :record(id) => rerate.record(usual(id.name))
+          :record(id) => rerate.record(closing(id.name))
           :withdraw(id) => rerate.withdraw("acme", id.name) catch :unknown_trigger {}
         }
       }

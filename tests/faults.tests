@@ -5,7 +5,7 @@ import rerate { ClaimSystem, Ledger, LedgerStore, PolicySystems, Rating, Revisio
 import rerate { SplitPlan }
 import sim
 import tasks
-import ../samples { acme_plan, closing, one_claim, rating_of }
+import ../samples { acme_plan, closing, one_claim, usual_rating }
 
 // Keeps each ledger as a version and its JSON, as a database table would.
 shared type TableStore { rows: Map<Text, (Int, Text)> = Map() }
@@ -63,16 +63,16 @@ Inbox is PolicySystems {
 
 with LedgerStore = TableStore {}, ClaimSystem = FallingClaims {}, PolicySystems = Inbox {}
 
-fn two_triggers() -> List<Trigger> { [closing("T-1"), closing("T-2", "2027-02-01")] }
+fn two_triggers() -> List<Trigger> { [closing("T-1"), closing("T-2", date: "2027-02-01")] }
 
 // The employers share ids, and three of the triggers compete for one ledger.
 fn five_triggers() -> List<Trigger> {
   [
     closing("T-1"),
-    closing("T-1", "2028-01-01", employer: "bolt"),
-    closing("T-2", "2027-02-01"),
-    closing("T-2", employer: "bolt"),
-    closing("T-3", "2026-06-30"),
+    closing("T-1", usual_rating("bolt"), date: "2028-01-01"),
+    closing("T-2", date: "2027-02-01"),
+    closing("T-2", usual_rating("bolt")),
+    closing("T-3", date: "2026-06-30"),
   ]
 }
 
@@ -182,7 +182,7 @@ test "whatever fails while a claim is missing, its triggers get one revision onc
 
 test "whatever fails under a plan, every send of a revision has the same figures" {
   plan = SplitPlan { ..acme_plan, split_point: 2_000_00, expected_primary: 4_000_00 }
-  rating = Rating { ..rating_of("acme"), plan }
+  rating = Rating { ..usual_rating(), plan }
   triggers = two_triggers().map(trigger => Trigger { ..trigger, rating })
   for trigger in triggers { rerate.record(trigger) }
   simulate(() => sim.with_crashes(() => {
@@ -204,7 +204,7 @@ test "a worker that loses many races in a row still finishes" {
 }
 
 test "of two triggers that race for one id, just one is recorded" {
-  rivals = [closing("T-1"), closing("T-1", "2027-02-01")]
+  rivals = [closing("T-1"), closing("T-1", date: "2027-02-01")]
   recorded = simulate(only: [], () => tasks.map(rivals, trigger => {
     rerate.record(trigger) catch :id_reused { return false }
     true

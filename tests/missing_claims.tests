@@ -1,9 +1,9 @@
 // Runs triggers while the claim system leaves out the claims that they're about.
 
 import json
-import rerate { Claim, ClaimId, Ledger, Rating, Revision, Trigger }
+import rerate { Claim, ClaimId, Ledger, Revision, Trigger }
 import rerate { ClaimSystem, LedgerStore, MemoryStore, PolicySystems }
-import ../samples { claim_of, day, rating_of }
+import ../samples { claim_of, closing }
 import ./fakes { FakeClaims, FakePolicies }
 
 with LedgerStore = MemoryStore.new(),
@@ -14,13 +14,6 @@ fn list_claims(claims: [(ClaimId, Claim)]) { ClaimSystem.claims = Map.of_pairs(c
 
 const c1: (ClaimId, Claim) = ("C-1", claim_of(35_000_00, [10_000_00]))
 const c2: (ClaimId, Claim) = ("C-2", claim_of(95_000_00))
-
-const t1 = Trigger {
-  id: "T-1",
-  rating: Rating { ..rating_of("acme"), expected_losses: 50_000_00, credibility: 0.4 },
-  event: :claim_closed("C-1"),
-  date: day("2026-09-15"),
-}
 
 fn summary(revision: Revision) -> Text {
   reach = if revision.is_retroactive { "back to" } else { "forward from" }
@@ -45,16 +38,16 @@ fn pending() -> List<Trigger> { rerate.ledger_of("acme").pending() }
 // Makes T-1's revision from both claims, while the policy systems are down.
 fn leave_t1_unsent() {
   list_claims([c1, c2])
-  rerate.record(t1)
+  rerate.record(closing("T-1"))
   PolicySystems.send.answer_next(:down("closed"))
   expect rerate.run("acme", "T-1") fails :policy_systems_down(_)
 }
 
 test "a trigger waits while no claims are listed, and is rerated once they are" {
-  rerate.record(t1)
+  rerate.record(closing("T-1"))
   expect ClaimSystem.current_claims never called
   expect run("T-1") == "claim C-1 isn't among the rating's claims"
-  expect PolicySystems.received == [] and pending() == [t1]
+  expect PolicySystems.received == [] and pending() == [closing("T-1")]
 
   list_claims([c1, c2])
   expect run("T-1") == "#1: 12000000 cents, 1.56, back to 2026-07-01"
@@ -62,7 +55,11 @@ test "a trigger waits while no claims are listed, and is rerated once they are" 
 }
 
 test "a closing or a recovery needs a claim with exactly its id" {
-  trigger = Trigger { ..t1, event: each(:claim_closed("C-1"), :recovery_received("C-1")) }
+  trigger = Trigger {
+    ..closing("T-1"),
+    event: each(:claim_closed("C-1"), :recovery_received("C-1")),
+  }
+
   list_claims([c2, (each("c-1", "C-1 ", "C-10", "C-", ""), c1.1)])
   rerate.record(trigger)
   expect run("T-1") == "claim C-1 isn't among the rating's claims"
@@ -71,24 +68,19 @@ test "a closing or a recovery needs a claim with exactly its id" {
 
 test "a struck claim is listed with no valuations, and counts as zero" {
   list_claims([c2, ("C-1", Claim { valuations: [] })])
-  rerate.record(t1)
+  rerate.record(closing("T-1"))
   expect run("T-1") == "#1: 9500000 cents, 1.36, back to 2026-07-01"
 }
 
 test "losses that really are zero still give the lowest modifier" {
   list_claims([("C-1", claim_of(35_000_00, [40_000_00]))])
-  rerate.record(t1)
+  rerate.record(closing("T-1"))
   expect run("T-1") == "#1: 0 cents, 0.60, back to 2026-07-01"
 }
 
 test "a waiting trigger uses up no number, and holds up no other trigger" {
-  rerate.record(t1)
-  rerate.record(Trigger {
-    ..t1,
-    id: "T-2",
-    event: :recovery_received("C-2"),
-    date: day("2027-02-01"),
-  })
+  rerate.record(closing("T-1"))
+  rerate.record(Trigger { ..closing("T-2", date: "2027-02-01"), event: :recovery_received("C-2") })
 
   list_claims([c2])
   expect run_pending() == [
@@ -110,7 +102,7 @@ test "a stored revision is sent, whatever the claim system now lists" {
 
 test "a trigger whose claim is missing still sends another's unsent revision" {
   leave_t1_unsent()
-  t3 = Trigger { ..t1, id: "T-3", event: :claim_closed("C-9"), date: day("2026-10-01") }
+  t3 = closing("T-3", claim_id: "C-9", date: "2026-10-01")
   rerate.record(t3)
   expect run("T-3") == "claim C-9 isn't among the rating's claims"
   expect PolicySystems.received.map(summary) == ["#1: 12000000 cents, 1.56, back to 2026-07-01"]
@@ -119,7 +111,7 @@ test "a trigger whose claim is missing still sends another's unsent revision" {
 
 test "a missing claim is reported before losses that are too large" {
   list_claims([c2, ("C-3", claim_of(Int.max_value()))])
-  rerate.record(t1)
+  rerate.record(closing("T-1"))
   expect run("T-1") == "claim C-1 isn't among the rating's claims"
 
   list_claims([c1, c2, ("C-3", claim_of(Int.max_value()))])

@@ -2,7 +2,7 @@
 
 import rerate { Cents, Credibility, EmployerId, ExpectedLosses, TriggerId, Window }
 import rerate { Modifier, Rating, SplitPlan }
-import ../samples { acme_plan, day, rating_of }
+import ../samples { acme_plan, day, usual_rating }
 
 fn read_units(text: Str) -> Int? { Credibility.read(text)?.units }
 
@@ -43,16 +43,16 @@ test "amounts and ids are refused if they're out of range or blank" {
   expect TriggerId.of("T-1") == "T-1" and TriggerId.of("") is none
 }
 
-const acme = Rating { ..rating_of("acme"), expected_losses: 50_000_00, credibility: 0.4 }
-
 fn planned(split_point: Int, limit: Int, expected: Int, weight: Str, maximum: Str) -> Rating? {
   excess_credibility = try Credibility.read(weight)
   highest: Modifier? = if maximum.is_empty() { none } else { try Modifier.read(maximum) }
-  acme.with_plan(try SplitPlan.of(split_point, limit, expected, excess_credibility, highest))
+  usual_rating()
+    .with_plan(try SplitPlan.of(split_point, limit, expected, excess_credibility, highest))
 }
 
 test "a plan is refused if it's out of range, by itself or for its rating" {
-  expect planned(15_000_00, 200_000_00, 20_000_00, "0.1", "") == Rating { ..acme, plan: acme_plan }
+  expect planned(15_000_00, 200_000_00, 20_000_00, "0.1", "")
+    == Rating { ..usual_rating(), plan: acme_plan }
   expect planned(0, 200_000_00, 20_000_00, "0.1", "") is none
   expect planned(15_000_00, 14_999_99, 20_000_00, "0.1", "") is none
   expect planned(15_000_00, 200_000_00, 50_000_01, "0.1", "") is none

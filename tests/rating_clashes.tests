@@ -5,7 +5,7 @@ import rerate { Claim, Ledger, Rating, Trigger, Window }
 import rerate { ClaimSystem, LedgerStore, MemoryStore, PolicySystems }
 import tasks
 import ../samples { acme_plan, day, in_words, one_claim }
-import ../samples { usual, usual_rating }
+import ../samples { closing, usual_rating }
 import ./fakes { FakeClaims, FakePolicies }
 
 with LedgerStore = MemoryStore.new(), ClaimSystem = FakeClaims {}, PolicySystems = FakePolicies {}
@@ -24,16 +24,16 @@ fn run_pending() -> List<Text> { rerate.run_pending().map(in_words) }
 
 test "a waiting trigger with an outdated rating can't undo a newer one" {
   ClaimSystem.claims = one_claim(1_500_000_00)
-  rerate.record(usual("T-1", claim_id: "C-2"))
+  rerate.record(closing("T-1", claim_id: "C-2"))
   expect rerate.run("acme", "T-1") fails :claim_missing("C-2")
 
   before = rerate.ledger_of("acme")
-  expect record(usual("T-2", with_plan)) == clash_with_t1
+  expect record(closing("T-2", with_plan)) == clash_with_t1
   expect rerate.ledger_of("acme") == before
 
   rerate.withdraw("acme", "T-1")
-  rerate.record(usual("T-2", with_plan))
-  rerate.record(usual("T-3", with_plan, "C-2"))
+  rerate.record(closing("T-2", with_plan))
+  rerate.record(closing("T-3", with_plan, "C-2"))
   expect run_pending()
     == ["acme T-2: #1, 1.27", "acme T-3: claim C-2 isn't among the rating's claims"]
 
@@ -42,7 +42,7 @@ test "a waiting trigger with an outdated rating can't undo a newer one" {
 }
 
 test "any other detail clashes, but not for another employer or effective date" {
-  rerate.record(usual("T-1"))
+  rerate.record(closing("T-1"))
   longer = Window { ..usual_rating().window, last_day: day("2027-01-31") }
   other = each(
     doubled,
@@ -50,26 +50,26 @@ test "any other detail clashes, but not for another employer or effective date" 
     Rating { ..usual_rating(), window: longer },
   )
 
-  expect record(usual("T-2", other)) == clash_with_t1
-  expect record(usual("T-2", Rating { ..other, employer: "bolt" })) == "recorded"
-  expect record(usual("T-2", Rating { ..other, effective_date: day("2027-07-01") })) == "recorded"
-  expect record(usual("T-3")) == "recorded"
+  expect record(closing("T-2", other)) == clash_with_t1
+  expect record(closing("T-2", Rating { ..other, employer: "bolt" })) == "recorded"
+  expect record(closing("T-2", Rating { ..other, effective_date: day("2027-07-01") })) == "recorded"
+  expect record(closing("T-3")) == "recorded"
 }
 
 test "a repeat and a reused id are answered before any clash" {
-  for id in ["T-1", "T-3"] { rerate.record(usual(id)) }
-  expect rerate.record(usual("T-1")) succeeds
-  expect rerate.record(usual("T-1", with_plan)) fails :id_reused
+  for id in ["T-1", "T-3"] { rerate.record(closing(id)) }
+  expect rerate.record(closing("T-1")) succeeds
+  expect rerate.record(closing("T-1", with_plan)) fails :id_reused
   expect LedgerStore.save.calls.size == 2
 }
 
 test "a trigger whose revision is made doesn't clash, even if it's unsent" {
-  rerate.record(usual("T-1"))
+  rerate.record(closing("T-1"))
   PolicySystems.send.answer_next(:down("closed"))
   expect rerate.run("acme", "T-1") fails :policy_systems_down(_)
   expect rerate.withdraw("acme", "T-1") fails :already_revised
 
-  expect record(usual("T-2", doubled)) == "recorded"
+  expect record(closing("T-2", doubled)) == "recorded"
   expect run_pending() == ["acme T-1: #1, 1.56", "acme T-2: #2, 1.08"]
 }
 
@@ -89,19 +89,19 @@ test "a stored ledger that already has a clash reads and runs as before" {
   earlier = json.decode<Ledger>(earlier_ledger())
   expect json.encode(earlier) == earlier_ledger() and LedgerStore.save(earlier, 0) is :saved
 
-  for trigger in [usual("T-1"), usual("T-2", with_plan)] { rerate.record(trigger) }
+  for trigger in [closing("T-1"), closing("T-2", with_plan)] { rerate.record(trigger) }
   expect rerate.ledger_of("acme") == earlier
   expect run_pending() == ["acme T-1: #1, 1.56", "acme T-2: #2, 1.20"]
 }
 
 test "a new trigger clashes with one or the other of such a pair" {
   expect LedgerStore.save(json.decode<Ledger>(earlier_ledger()), 0) is :saved
-  expect record(usual("T-3", with_plan)) == clash_with_t1
-  expect record(usual("T-3")) == clash_with_t1.replace("T-1", "T-2")
+  expect record(closing("T-3", with_plan)) == clash_with_t1
+  expect record(closing("T-3")) == clash_with_t1.replace("T-1", "T-2")
 }
 
 test "of two clashing triggers that are recorded at once, just one is kept" {
-  rivals = [usual("T-1"), usual("T-2", with_plan)]
+  rivals = [closing("T-1"), closing("T-2", with_plan)]
   answers = simulate(only: [], () => tasks.map(rivals, record))
 
   [kept] = rerate.ledger_of("acme").pending() else panic("just one is kept")

@@ -4,7 +4,7 @@
 import rerate { Ledger, Outcome, Rating, Revision, Trigger }
 import rerate { ClaimSystem, LedgerStore, MemoryStore, PolicySystems }
 import tasks
-import ../samples { claim_of, day, usual, usual_claims, usual_rating }
+import ../samples { claim_of, closing, day, usual_claims, usual_rating }
 
 type Employer = acme | bolt
 
@@ -38,7 +38,9 @@ fn rating_for(employer: Employer, term: Term) -> Rating {
   Rating { ..usual_rating(employer.name), effective_date: day(term.start) }
 }
 
-fn Entry.trigger(self, id: Str) -> Trigger { usual(id, rating_for(@employer, @term), @subject.id) }
+fn Entry.trigger(self, id: Str) -> Trigger {
+  closing(id, rating_for(@employer, @term), @subject.id)
+}
 
 // Each trouble lasts throughout, and has a reason of its own.
 type Systems { troubles: List<Trouble> }

@@ -3,27 +3,26 @@
 import json
 import rerate { Claim, Ledger, Modifier, Rating, Revision, SplitPlan, Trigger }
 import rerate { ClaimSystem, LedgerStore, MemoryStore, PolicySystems }
-import ../samples { acme_plan, claim_of, closing, day, from_accident, listed, medical, rating_of }
+import ../samples { acme_plan, claim_of, closing, day, from_accident, listed, medical }
+import ../samples { usual_claims, usual_rating }
 import ./fakes { FakeClaims, FakePolicies }
 
 with LedgerStore = MemoryStore.new(), ClaimSystem = FakeClaims {}, PolicySystems = FakePolicies {}
 
-const two_claims: List<Claim> = [claim_of(35_000_00, [10_000_00]), claim_of(95_000_00)]
+const two_claims: List<Claim> = usual_claims().values()
 
-fn t1(plan: SplitPlan? = acme_plan) -> Trigger {
-  rating = Rating { ..rating_of("acme"), expected_losses: 50_000_00, credibility: 0.4, plan }
-  Trigger { ..closing("T-1"), rating }
-}
+// T-1, with this plan on its rating.
+fn closing_under(plan: SplitPlan?) -> Trigger { closing("T-1", Rating { ..usual_rating(), plan }) }
 
 fn recovery(id: Str, date: Str) -> Trigger {
-  Trigger { ..t1(), id, event: :recovery_received("C-1"), date: day(date) }
+  Trigger { ..closing_under(acme_plan), id, event: :recovery_received("C-1"), date: day(date) }
 }
 
 fn with_maximum(maximum: Modifier) -> SplitPlan {
   SplitPlan { ..acme_plan, maximum_modifier: maximum }
 }
 
-fn revised(claims: [Claim], trigger: Trigger = t1()) -> Revision {
+fn revised(claims: [Claim], trigger: Trigger = closing_under(acme_plan)) -> Revision {
   ClaimSystem.claims = listed(claims)
   rerate.record(trigger)
   revision = rerate.run("acme", trigger.id)
@@ -49,7 +48,7 @@ fn timing(revision: Revision) -> (Int, Bool, Text) {
 
 // Runs T-1 with a store of its own, so that it starts afresh.
 fn rated(claims: [Claim], plan: SplitPlan? = acme_plan) -> Text {
-  with LedgerStore = MemoryStore.new() { figures(revised(claims, t1(plan))) }
+  with LedgerStore = MemoryStore.new() { figures(revised(claims, closing_under(plan))) }
 }
 
 test "a plan weighs primary and excess losses apart" {
@@ -102,10 +101,10 @@ test "half a point rounds up, and no losses give the lowest modifier" {
 
 test "an id can't be reused with another plan" {
   first: SplitPlan? = each(none, with_maximum(2))
-  rerate.record(t1(first))
-  expect rerate.record(t1()) fails :id_reused
-  expect rerate.record(t1(first)) succeeds
-  expect rerate.ledger_of("acme").pending() == [t1(first)]
+  rerate.record(closing_under(first))
+  expect rerate.record(closing_under(acme_plan)) fails :id_reused
+  expect rerate.record(closing_under(first)) succeeds
+  expect rerate.ledger_of("acme").pending() == [closing_under(first)]
 }
 
 test "a retry sends the same figures, even if the claims have changed" {
@@ -118,7 +117,7 @@ test "a retry sends the same figures, even if the claims have changed" {
 }
 
 test "losses that are too large fail the run, however little of them would count" {
-  trigger = t1(with_maximum(2))
+  trigger = closing_under(with_maximum(2))
   expect revised([claim_of(Int.max_value()), claim_of(1)], trigger) fails :too_large
   expect rerate.ledger_of("acme").pending() == [trigger] and PolicySystems.received == []
 }
@@ -126,12 +125,12 @@ test "losses that are too large fail the run, however little of them would count
 test "a modifier that's too large fails the run, unless there's a maximum" {
   largest = Int.max_value()
   plan = SplitPlan { ..acme_plan, split_point: largest, claim_limit: largest, expected_primary: 0 }
-  rating = Rating { ..t1().rating, expected_losses: 1, plan }
-  expect revised([claim_of(largest)], Trigger { ..t1(), rating }) fails :too_large
+  rating = Rating { ..usual_rating(), expected_losses: 1, plan }
+  expect revised([claim_of(largest)], closing("T-1", rating)) fails :too_large
   rerate.withdraw("acme", "T-1")
 
   limited = Rating { ..rating, plan: SplitPlan { ..plan, maximum_modifier: 2 } }
-  revision = revised([claim_of(largest)], Trigger { ..t1(), id: "T-2", rating: limited })
+  revision = revised([claim_of(largest)], closing("T-2", limited))
   expect revision.modifier == 2 and revision.split?.is_lowered_by_maximum == true
 }
 
@@ -161,7 +160,7 @@ const stored_split =
   `,"split":{"primary":3000000,"excess":9000000,"left_out":0,"is_lowered_by_maximum":false}`
 
 test "a ledger with no plan is stored as it was before" {
-  _ = revised(two_claims, t1(none))
+  _ = revised(two_claims, closing_under(none))
   expect json.encode(rerate.ledger_of("acme")) == earlier_ledger()
 }
 
@@ -200,7 +199,7 @@ test "a stored ledger is refused if its plan or its figures are wrong" {
 }
 
 test "a stored revision has to say that its maximum lowered it" {
-  _ = revised(two_claims, t1(with_maximum(1.10)))
+  _ = revised(two_claims, closing_under(with_maximum(1.10)))
   saved = json.encode(rerate.ledger_of("acme"))
   expect json.decode<Ledger>(saved) == rerate.ledger_of("acme")
 
@@ -214,7 +213,7 @@ test "a stored revision has to say that its maximum lowered it" {
 }
 
 test "a stored trigger is refused if its plan doesn't suit its rating, even with no revision" {
-  rerate.record(t1())
+  rerate.record(closing_under(acme_plan))
   saved = json.encode(rerate.ledger_of("acme"))
   (right, wrong) = each((":0.1000", ":0.4001"), (":2000000,", ":5000001,"), (":1500000,", ":0,"))
   expect saved.contains(right)

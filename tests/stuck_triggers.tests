@@ -5,7 +5,7 @@ import rerate { ClaimSystem, LedgerStore, MemoryStore, PolicySystems }
 import runs
 import sim
 import tasks
-import ../samples { claim_of, day, in_words, usual, usual_claims, usual_rating }
+import ../samples { claim_of, closing, day, in_words, usual_claims, usual_rating }
 
 const an_hour_ms = 3_600_000
 
@@ -40,10 +40,10 @@ const c11_is_missing = "claim C-11 isn't among the rating's claims"
 const bolts_outcome = "bolt T-1: #1, 1.56"
 
 fn record_acmes(count: Size, claim_id: ClaimId = "C-1") {
-  for n in 1..=count { rerate.record(usual("T-{n}", claim_id: claim_id)) }
+  for n in 1..=count { rerate.record(closing("T-{n}", claim_id: claim_id)) }
 }
 
-fn record_bolts() { rerate.record(usual("T-1", usual_rating("bolt"))) }
+fn record_bolts() { rerate.record(closing("T-1", usual_rating("bolt"))) }
 
 fn acmes_fail(count: Size, problem: Str) -> List<Text> {
   List.filled_by(count, at => "acme T-{at + 1}: {problem}")
@@ -76,7 +76,7 @@ test "an employer whose sends get no answer costs one wait, and catches up after
 
 test "a rating whose fetches get no answer costs one wait, and the employer's others run" {
   record_acmes(20)
-  rerate.record(usual("T-21", next_term))
+  rerate.record(closing("T-21", next_term))
   record_bolts()
   ClaimSystem.hangs_for = usual_rating()
   expect run_pending_within(31s)
@@ -130,7 +130,7 @@ test "during an outage, triggers still see what staff and other workers have don
 
 test "triggers that wait for their claim cost one fetch between them" {
   record_acmes(300, "C-11")
-  rerate.record(usual("T-301"))
+  rerate.record(closing("T-301"))
   record_bolts()
   ClaimSystem.delay_ms = 2_000
   expect run_pending_within(7s)
@@ -143,7 +143,7 @@ test "triggers that wait for their claim cost one fetch between them" {
 
 test "a trigger that's ready fetches for itself, and those after it go by that later answer" {
   for at, claim_id in ["C-11", "C-1", "C-11"] {
-    rerate.record(usual("T-{at + 1}", claim_id: claim_id))
+    rerate.record(closing("T-{at + 1}", claim_id: claim_id))
   }
 
   ClaimSystem.current_claims.answer_next(:found(usual_claims()))

@@ -1,18 +1,13 @@
 // Withdraws triggers, with only what an importing program can see.
 
 import json
-import rerate { EmployerId, Ledger, Problem, Rating, Revision, Trigger }
+import rerate { Ledger, Problem, Rating, Revision, Trigger }
 import rerate { ClaimSystem, LedgerStore, MemoryStore, PolicySystems }
 import runs
-import ../samples { claim_of, closing, day, listed, rating_of }
+import ../samples { claim_of, closing, listed, usual_rating }
 import ./fakes { FakeClaims, FakePolicies }
 
 with LedgerStore = MemoryStore.new(), ClaimSystem = FakeClaims {}, PolicySystems = FakePolicies {}
-
-fn t1(employer: EmployerId = "acme") -> Trigger {
-  rating = Rating { ..rating_of(employer), expected_losses: 50_000_00, credibility: 0.4 }
-  Trigger { ..closing("T-1"), rating }
-}
 
 fn summary(revision: Revision) -> Text {
   reach = if revision.is_retroactive { "back to" } else { "forward from" }
@@ -23,7 +18,7 @@ fn summary(revision: Revision) -> Text {
 fn acme() -> Ledger { rerate.ledger_of("acme") }
 
 test "a trigger with a mistyped claim is withdrawn, and stays so once that claim is listed" {
-  mistyped = Trigger { ..t1(), event: :claim_closed("C-11") }
+  mistyped = closing("T-1", claim_id: "C-11")
   rerate.record(mistyped)
   expect rerate.run("acme", "T-1") fails :claim_missing("C-11")
 
@@ -39,9 +34,9 @@ test "a trigger with a mistyped claim is withdrawn, and stays so once that claim
 }
 
 test "a trigger with a mistyped date is withdrawn, and its correction is revision 1" {
-  rerate.record(Trigger { ..t1(), date: day("2027-09-15") })
+  rerate.record(closing("T-1", date: "2027-09-15"))
   rerate.withdraw("acme", "T-1")
-  rerate.record(Trigger { ..t1(), id: "T-2" })
+  rerate.record(closing("T-2"))
 
   outcomes = rerate.run_pending()
   expect outcomes == PolicySystems.received.map(rerate.Outcome.revised)
@@ -49,18 +44,18 @@ test "a trigger with a mistyped date is withdrawn, and its correction is revisio
 }
 
 test "withdrawing or recording a withdrawn trigger again changes nothing, and its id stays taken" {
-  rerate.record(t1())
+  rerate.record(closing("T-1"))
   rerate.withdraw("acme", "T-1")
   before = acme()
 
   expect rerate.withdraw("acme", "T-1") succeeds
-  expect rerate.record(t1()) succeeds
-  expect rerate.record(Trigger { ..t1(), date: day("2026-09-16") }) fails :id_reused
+  expect rerate.record(closing("T-1")) succeeds
+  expect rerate.record(closing("T-1", date: "2026-09-16")) fails :id_reused
   expect acme() == before and before.pending() == [] and LedgerStore.save.calls.size == 2
 }
 
 test "a finished or unknown trigger can't be withdrawn" {
-  rerate.record(t1())
+  rerate.record(closing("T-1"))
   revision = rerate.run("acme", "T-1")
   before = acme()
 
@@ -72,17 +67,19 @@ test "a finished or unknown trigger can't be withdrawn" {
 }
 
 test "a handler that was fetched earlier fails as withdrawn, and another employer's runs" {
-  for employer in ["acme", "bolt"] { rerate.record(t1(employer)) }
+  for employer in ["acme", "bolt"] { rerate.record(closing("T-1", usual_rating(employer))) }
   runs.keeping(() => {
     handlers = rerate.pending_handlers()
-    expect handlers.map(handler => handler.trigger) == [t1(), t1("bolt")]
+    expect handlers.map(handler => handler.trigger)
+      == [closing("T-1"), closing("T-1", usual_rating("bolt"))]
 
     rerate.withdraw("acme", "T-1")
     expect handlers[0].run() fails :withdrawn
     expect summary(handlers[1].run()) == "T-1 #1: 12000000 cents, 1.56, back to 2026-07-01"
   })
 
-  expect PolicySystems.received.map(revision => revision.trigger) == [t1("bolt")]
+  expect PolicySystems.received.map(revision => revision.trigger)
+    == [closing("T-1", usual_rating("bolt"))]
 }
 
 type Outage {}
@@ -96,7 +93,7 @@ Outage is PolicySystems {
 }
 
 test "a withdrawal needs the store, and nothing else" {
-  rerate.record(t1())
+  rerate.record(closing("T-1"))
   if each(false, true) {
     LedgerStore.load.answer_next(each(:down("closed"), :timed_out, :cut_short(:missing)))
   } else {
@@ -104,7 +101,7 @@ test "a withdrawal needs the store, and nothing else" {
   }
 
   expect rerate.withdraw("acme", "T-1") fails :store_down(_)
-  expect acme().pending() == [t1()]
+  expect acme().pending() == [closing("T-1")]
 
   with ClaimSystem = Outage {}, PolicySystems = Outage {} { rerate.withdraw("acme", "T-1") }
   expect acme().pending() == []
@@ -132,12 +129,7 @@ test "an earlier ledger takes a withdrawal, reads back, and goes on to revision 
   read_back = json.decode<Ledger>(json.encode(acme()))
   expect read_back == acme() and read_back.withdrawn.keys() == ["T-2"]
 
-  rerate.record(Trigger {
-    ..t1(),
-    id: "T-3",
-    event: :recovery_received("C-1"),
-    date: day("2027-02-01"),
-  })
+  rerate.record(Trigger { ..closing("T-3", date: "2027-02-01"), event: :recovery_received("C-1") })
 
   expect summary(rerate.run("acme", "T-3"))
     == "T-3 #2: 12000000 cents, 1.56, forward from 2027-02-01"
@@ -145,7 +137,7 @@ test "an earlier ledger takes a withdrawal, reads back, and goes on to revision 
 
 // Makes T-1's revision, and leaves it unknown whether the policy systems got it.
 fn leave_t1_unsent() {
-  rerate.record(t1())
+  rerate.record(closing("T-1"))
   PolicySystems.send.answer_next(each(:down("closed"), :timed_out))
   expect rerate.run("acme", "T-1") fails :policy_systems_down(_)
 }
@@ -154,13 +146,13 @@ test "a trigger whose revision may have been sent can't be withdrawn, and still 
   leave_t1_unsent()
   before = acme()
   expect rerate.withdraw("acme", "T-1") fails :already_revised
-  expect acme() == before and before.pending() == [t1()]
+  expect acme() == before and before.pending() == [closing("T-1")]
   expect rerate.run_pending() == [:revised(before.revisions["T-1"])]
 }
 
 test "a withdrawal leaves another trigger's unsent revision as it is" {
   leave_t1_unsent()
-  rerate.record(Trigger { ..t1(), id: "T-2" })
+  rerate.record(closing("T-2"))
   before = acme()
 
   rerate.withdraw("acme", "T-2")
@@ -170,7 +162,7 @@ test "a withdrawal leaves another trigger's unsent revision as it is" {
 }
 
 test "a withdrawal that's canceled, or meets a store that never moves on, says so" {
-  rerate.record(t1())
+  rerate.record(closing("T-1"))
   LedgerStore.save.answer_next(:canceled)
   expect rerate.withdraw("acme", "T-1") fails :canceled
 
