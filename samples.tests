@@ -3,7 +3,7 @@
 import time { Date }
 import ./losses { Cents, Claim, ClaimId, Valuation }
 import ./rerate { Outcome }
-import ./revision { EmployerId, Rating, Trigger, TriggerId, Window }
+import ./revision { EmployerId, Rating, Revision, Trigger, TriggerId, Window }
 import ./split_plan { SplitPlan }
 
 pub fn day(text: Str) -> Date { Date.parse(text) else panic("a test's date is valid") }
@@ -70,4 +70,11 @@ pub fn in_words(outcome: Outcome) -> Text {
       "{made.trigger.rating.employer} {made.trigger.id}: #{made.number}, {made.modifier}"
     :failed(trigger, problem) => "{trigger.rating.employer} {trigger.id}: {problem}"
   }
+}
+
+// A revision with its losses and timing, such as "T-1 #1: 0 cents, 0.60, back to 2026-07-01".
+pub fn in_detail(revision: Revision) -> Text {
+  reach = if revision.is_retroactive { "back to" } else { "forward from" }
+  amounts = "{revision.losses} cents, {revision.modifier}"
+  "{revision.trigger.id} #{revision.number}: {amounts}, {reach} {revision.applies_from}"
 }

@@ -1,10 +1,10 @@
 // Runs triggers while the claim system leaves out the claims that they're about.
 
 import json
-import rerate { Claim, ClaimId, Ledger, Revision, Trigger }
+import rerate { Claim, ClaimId, Ledger, Trigger }
 import rerate { ClaimSystem, LedgerStore, MemoryStore, PolicySystems }
-import ../samples { claim_of, closing }
-import ./fakes { FakeClaims, FakePolicies }
+import ../samples { claim_of, closing, in_detail }
+import ./fakes { FakeClaims, FakePolicies, leave_t1_unsent }
 
 with LedgerStore = MemoryStore.new(),
   ClaimSystem = FakeClaims { claims: Map() },
@@ -15,33 +15,19 @@ fn list_claims(claims: [(ClaimId, Claim)]) { ClaimSystem.claims = Map.of_pairs(c
 const c1: (ClaimId, Claim) = ("C-1", claim_of(35_000_00, [10_000_00]))
 const c2: (ClaimId, Claim) = ("C-2", claim_of(95_000_00))
 
-fn summary(revision: Revision) -> Text {
-  reach = if revision.is_retroactive { "back to" } else { "forward from" }
-  amounts = "{revision.losses} cents, {revision.modifier}"
-  "#{revision.number}: {amounts}, {reach} {revision.applies_from}"
-}
-
 // Runs one of Acme's triggers, and returns its revision or its problem in words.
 fn run(id: Str) -> Text {
-  summary(rerate.run("acme", id)) catch problem { "{problem}" }
+  in_detail(rerate.run("acme", id)) catch problem { "{problem}" }
 }
 
 fn run_pending() -> List<Text> {
   rerate.run_pending().map(outcome => match outcome {
-    :revised(revision) => "{revision.trigger.id} {summary(revision)}"
+    :revised(revision) => in_detail(revision)
     :failed(trigger, problem) => "{trigger.id} {problem}"
   })
 }
 
 fn pending() -> List<Trigger> { rerate.ledger_of("acme").pending() }
-
-// Makes T-1's revision from both claims, while the policy systems are down.
-fn leave_t1_unsent() {
-  list_claims([c1, c2])
-  rerate.record(closing("T-1"))
-  PolicySystems.send.answer_next(:down("closed"))
-  expect rerate.run("acme", "T-1") fails :policy_systems_down(_)
-}
 
 test "a trigger waits while no claims are listed, and is rerated once they are" {
   rerate.record(closing("T-1"))
@@ -50,7 +36,7 @@ test "a trigger waits while no claims are listed, and is rerated once they are" 
   expect PolicySystems.received == [] and pending() == [closing("T-1")]
 
   list_claims([c1, c2])
-  expect run("T-1") == "#1: 12000000 cents, 1.56, back to 2026-07-01"
+  expect run("T-1") == "T-1 #1: 12000000 cents, 1.56, back to 2026-07-01"
   expect PolicySystems.received.size == 1 and pending() == []
 }
 
@@ -69,13 +55,13 @@ test "a closing or a recovery needs a claim with exactly its id" {
 test "a struck claim is listed with no valuations, and counts as zero" {
   list_claims([c2, ("C-1", Claim { valuations: [] })])
   rerate.record(closing("T-1"))
-  expect run("T-1") == "#1: 9500000 cents, 1.36, back to 2026-07-01"
+  expect run("T-1") == "T-1 #1: 9500000 cents, 1.36, back to 2026-07-01"
 }
 
 test "losses that really are zero still give the lowest modifier" {
   list_claims([("C-1", claim_of(35_000_00, [40_000_00]))])
   rerate.record(closing("T-1"))
-  expect run("T-1") == "#1: 0 cents, 0.60, back to 2026-07-01"
+  expect run("T-1") == "T-1 #1: 0 cents, 0.60, back to 2026-07-01"
 }
 
 test "a waiting trigger uses up no number, and holds up no other trigger" {
@@ -93,19 +79,22 @@ test "a waiting trigger uses up no number, and holds up no other trigger" {
 }
 
 test "a stored revision is sent, whatever the claim system now lists" {
+  list_claims([c1, c2])
   leave_t1_unsent()
   stored = rerate.ledger_of("acme").revisions["T-1"]
   list_claims([])
-  expect run("T-1") == "#1: 12000000 cents, 1.56, back to 2026-07-01"
+  expect run("T-1") == "T-1 #1: 12000000 cents, 1.56, back to 2026-07-01"
   expect PolicySystems.received == [stored]
 }
 
 test "a trigger whose claim is missing still sends another's unsent revision" {
+  list_claims([c1, c2])
   leave_t1_unsent()
   t3 = closing("T-3", claim_id: "C-9", date: "2026-10-01")
   rerate.record(t3)
   expect run("T-3") == "claim C-9 isn't among the rating's claims"
-  expect PolicySystems.received.map(summary) == ["#1: 12000000 cents, 1.56, back to 2026-07-01"]
+  expect PolicySystems.received.map(in_detail)
+    == ["T-1 #1: 12000000 cents, 1.56, back to 2026-07-01"]
   expect pending() == [t3]
 }
 
@@ -127,6 +116,6 @@ test "a revision that was once stored without its claim still reads, and stands"
   expect LedgerStore.save(json.decode<Ledger>(stored.replace("TRIGGER", trigger)), 0) is :saved
 
   if each(false, true) { list_claims([c1, c2]) }
-  expect run("T-1") == "#1: 0 cents, 0.60, back to 2026-07-01"
+  expect run("T-1") == "T-1 #1: 0 cents, 0.60, back to 2026-07-01"
   expect PolicySystems.received == [] and pending() == []
 }

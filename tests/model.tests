@@ -116,7 +116,7 @@ data Expected {
   from: Date,
 }
 
-fn summary(revision: Revision) -> Expected {
+fn as_expected(revision: Revision) -> Expected {
   expect revision.trigger.rating.plan is not none or revision.modifier.units == revision.losses
   Expected {
     trigger: revision.trigger,
@@ -210,7 +210,7 @@ fn check_run_pending(edit model: Model) {
 
     at = model.entries.find_where(entry => entry.trigger() == trigger) else panic("it was recorded")
     match model.run(at) {
-      :revised(made) => expect outcome is :revised(revision) and summary(revision) == made
+      :revised(made) => expect outcome is :revised(revision) and as_expected(revision) == made
       :desk_closed => expect outcome is :failed(_, :policy_systems_down(_))
       :waiting_for(id) => expect outcome == :failed(trigger, :claim_missing(id.name))
       :withdrawn => panic("a withdrawn trigger isn't run")
@@ -297,7 +297,7 @@ fn take_step(edit model: Model, step: Step) {
     }
     :run(employer, id) => if model.find(employer, id) is some(at) {
       match model.run(at) {
-        :revised(made) => expect summary(rerate.run(employer.name, id.name)) == made
+        :revised(made) => expect as_expected(rerate.run(employer.name, id.name)) == made
         :desk_closed => expect rerate.run(employer.name, id.name) fails :policy_systems_down(_)
         :waiting_for(_) => expect rerate.run(employer.name, id.name) fails :claim_missing(id.name)
         :withdrawn => expect rerate.run(employer.name, id.name) fails :withdrawn
@@ -317,14 +317,14 @@ test "the package agrees with plain lists, and finishes once all is up" (steps: 
   var model = Model {}
   for step in steps {
     take_step(edit model, step)
-    expect PolicySystems.received.map(summary) == model.sent
+    expect PolicySystems.received.map(as_expected) == model.sent
     check_ledgers(model)
   }
 
   if not model.is_desk_open { take_step(edit model, :close_or_open_desk) }
   for employer in Employer.all { take_step(edit model, :list_all_but(employer, [])) }
   check_run_pending(edit model)
-  expect PolicySystems.received.map(summary) == model.sent
+  expect PolicySystems.received.map(as_expected) == model.sent
   expect model.sent.size == model.entries.count(entry => not entry.is_withdrawn)
   expect rerate.run_pending() == []
 }

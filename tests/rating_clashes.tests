@@ -6,7 +6,7 @@ import rerate { ClaimSystem, LedgerStore, MemoryStore, PolicySystems }
 import tasks
 import ../samples { acme_plan, day, in_words, one_claim }
 import ../samples { closing, usual_rating }
-import ./fakes { FakeClaims, FakePolicies }
+import ./fakes { FakeClaims, FakePolicies, leave_t1_unsent }
 
 with LedgerStore = MemoryStore.new(), ClaimSystem = FakeClaims {}, PolicySystems = FakePolicies {}
 
@@ -64,9 +64,7 @@ test "a repeat and a reused id are answered before any clash" {
 }
 
 test "a trigger whose revision is made doesn't clash, even if it's unsent" {
-  rerate.record(closing("T-1"))
-  PolicySystems.send.answer_next(:down("closed"))
-  expect rerate.run("acme", "T-1") fails :policy_systems_down(_)
+  leave_t1_unsent()
   expect rerate.withdraw("acme", "T-1") fails :already_revised
 
   expect record(closing("T-2", doubled)) == "recorded"

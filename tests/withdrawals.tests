@@ -4,16 +4,10 @@ import json
 import rerate { Ledger, Problem, Rating, Revision, Trigger }
 import rerate { ClaimSystem, LedgerStore, MemoryStore, PolicySystems }
 import runs
-import ../samples { claim_of, closing, listed, usual_rating }
-import ./fakes { FakeClaims, FakePolicies }
+import ../samples { claim_of, closing, in_detail, listed, usual_rating }
+import ./fakes { FakeClaims, FakePolicies, leave_t1_unsent }
 
 with LedgerStore = MemoryStore.new(), ClaimSystem = FakeClaims {}, PolicySystems = FakePolicies {}
-
-fn summary(revision: Revision) -> Text {
-  reach = if revision.is_retroactive { "back to" } else { "forward from" }
-  amounts = "{revision.losses} cents, {revision.modifier}"
-  "{revision.trigger.id} #{revision.number}: {amounts}, {reach} {revision.applies_from}"
-}
 
 fn acme() -> Ledger { rerate.ledger_of("acme") }
 
@@ -40,7 +34,8 @@ test "a trigger with a mistyped date is withdrawn, and its correction is revisio
 
   outcomes = rerate.run_pending()
   expect outcomes == PolicySystems.received.map(rerate.Outcome.revised)
-  expect PolicySystems.received.map(summary) == ["T-2 #1: 12000000 cents, 1.56, back to 2026-07-01"]
+  expect PolicySystems.received.map(in_detail)
+    == ["T-2 #1: 12000000 cents, 1.56, back to 2026-07-01"]
 }
 
 test "withdrawing or recording a withdrawn trigger again changes nothing, and its id stays taken" {
@@ -75,7 +70,7 @@ test "a handler that was fetched earlier fails as withdrawn, and another employe
 
     rerate.withdraw("acme", "T-1")
     expect handlers[0].run() fails :withdrawn
-    expect summary(handlers[1].run()) == "T-1 #1: 12000000 cents, 1.56, back to 2026-07-01"
+    expect in_detail(handlers[1].run()) == "T-1 #1: 12000000 cents, 1.56, back to 2026-07-01"
   })
 
   expect PolicySystems.received.map(revision => revision.trigger)
@@ -131,15 +126,8 @@ test "an earlier ledger takes a withdrawal, reads back, and goes on to revision 
 
   rerate.record(Trigger { ..closing("T-3", date: "2027-02-01"), event: :recovery_received("C-1") })
 
-  expect summary(rerate.run("acme", "T-3"))
+  expect in_detail(rerate.run("acme", "T-3"))
     == "T-3 #2: 12000000 cents, 1.56, forward from 2027-02-01"
-}
-
-// Makes T-1's revision, and leaves it unknown whether the policy systems got it.
-fn leave_t1_unsent() {
-  rerate.record(closing("T-1"))
-  PolicySystems.send.answer_next(each(:down("closed"), :timed_out))
-  expect rerate.run("acme", "T-1") fails :policy_systems_down(_)
 }
 
 test "a trigger whose revision may have been sent can't be withdrawn, and still finishes" {
