@@ -5,6 +5,7 @@ import rerate { Claim, ClaimId, Ledger, Trigger }
 import rerate { ClaimSystem, LedgerStore, MemoryStore, PolicySystems }
 import ../samples { claim_of, closing, in_detail }
 import ./fakes { FakeClaims, FakePolicies, leave_t1_unsent }
+import ./stored_ledgers { ledger_revised_without_its_claim }
 
 with LedgerStore = MemoryStore.new(),
   ClaimSystem = FakeClaims { claims: Map() },
@@ -108,12 +109,7 @@ test "a missing claim is reported before losses that are too large" {
 }
 
 test "a revision that was once stored without its claim still reads, and stands" {
-  trigger = `{"id":"T-1","rating":{"employer":"acme","effective_date":"2026-07-01",`
-    + `"window":{"first_day":"2026-07-01","last_day":"2026-12-31"},"expected_losses":5000000,`
-    + `"credibility":0.4000},"event":{"claim_closed":"C-1"},"date":"2026-09-15"}`
-  stored = `{"employer":"acme","triggers":{"T-1":TRIGGER},"revisions":{"T-1":{"trigger":TRIGGER,`
-    + `"number":1,"losses":0,"modifier":0.60,"is_retroactive":true,"applies_from":"2026-07-01"}}}`
-  expect LedgerStore.save(json.decode<Ledger>(stored.replace("TRIGGER", trigger)), 0) is :saved
+  expect LedgerStore.save(json.decode<Ledger>(ledger_revised_without_its_claim()), 0) is :saved
 
   if each(false, true) { list_claims([c1, c2]) }
   expect run("T-1") == "T-1 #1: 0 cents, 0.60, back to 2026-07-01"

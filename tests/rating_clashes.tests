@@ -7,6 +7,7 @@ import tasks
 import ../samples { acme_plan, day, in_words, one_claim }
 import ../samples { closing, usual_rating }
 import ./fakes { FakeClaims, FakePolicies, leave_t1_unsent }
+import ./stored_ledgers { ledger_with_a_clash }
 
 with LedgerStore = MemoryStore.new(), ClaimSystem = FakeClaims {}, PolicySystems = FakePolicies {}
 
@@ -71,21 +72,9 @@ test "a trigger whose revision is made doesn't clash, even if it's unsent" {
   expect run_pending() == ["acme T-1: #1, 1.56", "acme T-2: #2, 1.08"]
 }
 
-// What the package stored before it refused clashes, byte for byte. Only T-2 has the plan.
-fn earlier_ledger() -> Text {
-  plan = `,"plan":{"split_point":1500000,"claim_limit":20000000,"expected_primary":2000000,`
-    + `"excess_credibility":0.1000}`
-  trigger = `"ID":{"id":"ID","rating":{"employer":"acme","effective_date":"2026-07-01","window":`
-    + `{"first_day":"2026-07-01","last_day":"2026-12-31"},"expected_losses":5000000,`
-    + `"credibility":0.4000PLAN},"event":{"claim_closed":"C-1"},"date":"2026-09-15"}`
-  first = trigger.replace("ID", "T-1").replace("PLAN", "")
-  second = trigger.replace("ID", "T-2").replace("PLAN", plan)
-  `{"employer":"acme","triggers":{` + first + "," + second + `},"revisions":{}}`
-}
-
 test "a stored ledger that already has a clash reads and runs as before" {
-  earlier = json.decode<Ledger>(earlier_ledger())
-  expect json.encode(earlier) == earlier_ledger() and LedgerStore.save(earlier, 0) is :saved
+  earlier = json.decode<Ledger>(ledger_with_a_clash())
+  expect json.encode(earlier) == ledger_with_a_clash() and LedgerStore.save(earlier, 0) is :saved
 
   for trigger in [closing("T-1"), closing("T-2", with_plan)] { rerate.record(trigger) }
   expect rerate.ledger_of("acme") == earlier
@@ -93,7 +82,7 @@ test "a stored ledger that already has a clash reads and runs as before" {
 }
 
 test "a new trigger clashes with one or the other of such a pair" {
-  expect LedgerStore.save(json.decode<Ledger>(earlier_ledger()), 0) is :saved
+  expect LedgerStore.save(json.decode<Ledger>(ledger_with_a_clash()), 0) is :saved
   expect record(closing("T-3", with_plan)) == clash_with_t1
   expect record(closing("T-3")) == clash_with_t1.replace("T-1", "T-2")
 }

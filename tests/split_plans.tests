@@ -6,6 +6,7 @@ import rerate { ClaimSystem, LedgerStore, MemoryStore, PolicySystems }
 import ../samples { acme_plan, claim_of, closing, day, from_accident, listed, medical }
 import ../samples { usual_claims, usual_rating }
 import ./fakes { FakeClaims, FakePolicies }
+import ./stored_ledgers { ledger_from_before_plans, stored_plan }
 
 with LedgerStore = MemoryStore.new(), ClaimSystem = FakeClaims {}, PolicySystems = FakePolicies {}
 
@@ -134,34 +135,20 @@ test "a modifier that's too large fails the run, unless there's a maximum" {
   expect revision.modifier == 2 and revision.split?.is_lowered_by_maximum == true
 }
 
-// What the package stored for T-1 before it had plans, byte for byte.
-fn earlier_ledger() -> Text {
-  trigger = `{"id":"T-1","rating":{"employer":"acme","effective_date":"2026-07-01",`
-    + `"window":{"first_day":"2026-07-01","last_day":"2026-12-31"},"expected_losses":5000000,`
-    + `"credibility":0.4000},"event":{"claim_closed":"C-1"},"date":"2026-09-15"}`
-  stored = `{"employer":"acme","triggers":{"T-1":TRIGGER},"revisions":{"T-1":{"trigger":TRIGGER,`
-    + `"number":1,"losses":12000000,"modifier":1.56,"is_retroactive":true,`
-    + `"applies_from":"2026-07-01"}}}`
-  stored.replace("TRIGGER", trigger)
-}
-
-// That ledger, once T-2 has been rerated under the plan.
+// A ledger from before plans, once T-2 has been rerated under one.
 fn mixed_ledger() -> Ledger {
-  expect LedgerStore.save(json.decode<Ledger>(earlier_ledger()), 0) is :saved
+  expect LedgerStore.save(json.decode<Ledger>(ledger_from_before_plans()), 0) is :saved
   _ = revised(two_claims, recovery("T-2", "2026-10-01"))
   rerate.ledger_of("acme")
 }
 
-// Stores hold these, so the names are written out.
-const stored_plan = `,"plan":{"split_point":1500000,"claim_limit":20000000,`
-  + `"expected_primary":2000000,"excess_credibility":0.1000}`
-
+// Stores hold this, so the names are written out.
 const stored_split =
   `,"split":{"primary":3000000,"excess":9000000,"left_out":0,"is_lowered_by_maximum":false}`
 
 test "a ledger with no plan is stored as it was before" {
   _ = revised(two_claims, closing_under(none))
-  expect json.encode(rerate.ledger_of("acme")) == earlier_ledger()
+  expect json.encode(rerate.ledger_of("acme")) == ledger_from_before_plans()
 }
 
 test "an earlier ledger takes a revision under a plan, and reads back" {

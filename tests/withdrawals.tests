@@ -6,6 +6,7 @@ import rerate { ClaimSystem, LedgerStore, MemoryStore, PolicySystems }
 import runs
 import ../samples { claim_of, closing, in_detail, listed, usual_rating }
 import ./fakes { FakeClaims, FakePolicies, leave_t1_unsent }
+import ./stored_ledgers { ledger_from_before_withdrawals }
 
 with LedgerStore = MemoryStore.new(), ClaimSystem = FakeClaims {}, PolicySystems = FakePolicies {}
 
@@ -102,22 +103,9 @@ test "a withdrawal needs the store, and nothing else" {
   expect acme().pending() == []
 }
 
-// What the package stored before it had withdrawals, byte for byte. T-1 is finished, and T-2 is
-// waiting for C-11.
-fn earlier_ledger() -> Text {
-  rating = `{"employer":"acme","effective_date":"2026-07-01","window":{"first_day":"2026-07-01",`
-    + `"last_day":"2026-12-31"},"expected_losses":5000000,"credibility":0.4000}`
-  first = `{"id":"T-1","rating":RATING,"event":{"claim_closed":"C-1"},"date":"2026-09-15"}`
-  second = `{"id":"T-2","rating":RATING,"event":{"claim_closed":"C-11"},"date":"2026-09-15"}`
-  stored = `{"employer":"acme","triggers":{"T-1":FIRST,"T-2":SECOND},"revisions":{"T-1":`
-    + `{"trigger":FIRST,"number":1,"losses":12000000,"modifier":1.56,"is_retroactive":true,`
-    + `"applies_from":"2026-07-01"}}}`
-  stored.replace("FIRST", first).replace("SECOND", second).replace("RATING", rating)
-}
-
 test "an earlier ledger takes a withdrawal, reads back, and goes on to revision 2" {
-  earlier = json.decode<Ledger>(earlier_ledger())
-  expect earlier.version() == 4 and json.encode(earlier) == earlier_ledger()
+  earlier = json.decode<Ledger>(ledger_from_before_withdrawals())
+  expect earlier.version() == 4 and json.encode(earlier) == ledger_from_before_withdrawals()
   expect LedgerStore.save(earlier, 0) is :saved
 
   rerate.withdraw("acme", "T-2")
