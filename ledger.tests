@@ -51,7 +51,7 @@ test "a ledger reads back from its JSON" {
 
 // Stores hold ledgers in this form, so it's written out, with its keys and numbers as a database
 // might return them. A renamed `unsent` would read as none, and its revision would never be sent.
-test "a ledger that was stored earlier still reads" {
+test "a ledger reads as a database returns it" {
   trigger = `{"id": "T-1", "date": "2026-09-15", "event": {"claim_closed": "C-1"}, "rating": `
     + `{"window": {"last_day": "2026-12-31", "first_day": "2026-07-01"}, "employer": "acme", `
     + `"credibility": 0.5, "effective_date": "2026-07-01", "expected_losses": 1000000}}`

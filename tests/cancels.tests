@@ -130,7 +130,7 @@ test "work that's stopped at any point says so, and can be finished afterward" {
   expect Set.of(PolicySystems.received).keys().map(sent => sent.trigger.id) == ["T-1", "T-2"]
 }
 
-test "a system that takes over 30 seconds is still reported as down" {
+test "a system that takes over 30 seconds is reported as down" {
   link = Link { delay: 31s, reaction: each(Reaction.all) }
   match each(0..3) {
     0 => expect (with LedgerStore = link { do_a_days_work() }) is some(:store_down(_))

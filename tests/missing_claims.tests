@@ -59,7 +59,7 @@ test "a struck claim is listed with no valuations, and counts as zero" {
   expect run("T-1") == "T-1 #1: 9500000 cents, 1.36, back to 2026-07-01"
 }
 
-test "losses that really are zero still give the lowest modifier" {
+test "a listed claim that nets nothing gives the lowest modifier" {
   list_claims([("C-1", claim_of(35_000_00, [40_000_00]))])
   rerate.record(closing("T-1"))
   expect run("T-1") == "T-1 #1: 0 cents, 0.60, back to 2026-07-01"
@@ -108,7 +108,7 @@ test "a missing claim is reported before losses that are too large" {
   expect rerate.run("acme", "T-1") fails :too_large
 }
 
-test "a revision that was once stored without its claim still reads, and stands" {
+test "a stored revision that was made without its claim reads, and stands" {
   expect LedgerStore.save(json.decode<Ledger>(ledger_revised_without_its_claim()), 0) is :saved
 
   if each(false, true) { list_claims([c1, c2]) }

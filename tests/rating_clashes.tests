@@ -72,7 +72,7 @@ test "a trigger whose revision is made doesn't clash, even if it's unsent" {
   expect run_pending() == ["acme T-1: #1, 1.56", "acme T-2: #2, 1.08"]
 }
 
-test "a stored ledger that already has a clash reads and runs as before" {
+test "a stored ledger with a clash reads, and both of its triggers run" {
   earlier = json.decode<Ledger>(ledger_with_a_clash())
   expect json.encode(earlier) == ledger_with_a_clash() and LedgerStore.save(earlier, 0) is :saved
 
@@ -81,7 +81,7 @@ test "a stored ledger that already has a clash reads and runs as before" {
   expect run_pending() == ["acme T-1: #1, 1.56", "acme T-2: #2, 1.20"]
 }
 
-test "a new trigger clashes with one or the other of such a pair" {
+test "a new trigger clashes with one or the other of a stored pair that clash" {
   expect LedgerStore.save(json.decode<Ledger>(ledger_with_a_clash()), 0) is :saved
   expect record(closing("T-3", with_plan)) == clash_with_t1
   expect record(closing("T-3")) == clash_with_t1.replace("T-1", "T-2")

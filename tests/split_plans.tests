@@ -146,12 +146,12 @@ fn mixed_ledger() -> Ledger {
 const stored_split =
   `,"split":{"primary":3000000,"excess":9000000,"left_out":0,"is_lowered_by_maximum":false}`
 
-test "a ledger with no plan is stored as it was before" {
+test "a ledger with no plan is stored without keys for one" {
   _ = revised(two_claims, closing_under(none))
   expect json.encode(rerate.ledger_of("acme")) == ledger_from_before_plans()
 }
 
-test "an earlier ledger takes a revision under a plan, and reads back" {
+test "a ledger from before plans takes a revision under one, and reads back" {
   ledger = mixed_ledger()
   expect figures(ledger.revisions["T-1"]) == "120000.00: 1.56"
   expect figures(ledger.revisions["T-2"]) == "120000 / 30000 / 90000 / 0: 1.20"

@@ -103,7 +103,7 @@ test "a withdrawal needs the store, and nothing else" {
   expect acme().pending() == []
 }
 
-test "an earlier ledger takes a withdrawal, reads back, and goes on to revision 2" {
+test "a ledger from before withdrawals takes one, reads back, and goes on to revision 2" {
   earlier = json.decode<Ledger>(ledger_from_before_withdrawals())
   expect earlier.version() == 4 and json.encode(earlier) == ledger_from_before_withdrawals()
   expect LedgerStore.save(earlier, 0) is :saved
@@ -146,7 +146,7 @@ test "a withdrawal that's canceled, or meets a store that never moves on, says s
   expect rerate.withdraw("acme", "T-1") fails :wrong_ledger
 }
 
-test "each new problem's message says why" {
+test "the message for a withdrawn trigger or a refused withdrawal says why" {
   expect "{Problem.withdrawn}" == "that trigger was withdrawn"
   expect "{Problem.already_revised}"
     == "that trigger's revision has been made, and may have been sent"
