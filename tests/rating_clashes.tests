@@ -1,7 +1,7 @@
 // Records triggers for one rating whose details don't agree.
 
 import json
-import rerate { Claim, Ledger, Rating, Trigger, Window }
+import rerate { Claim, Ledger, Rating, SplitPlan, Trigger, Window }
 import rerate { ClaimSystem, LedgerStore, MemoryStore, PolicySystems }
 import tasks
 import ../samples { acme_plan, day, in_words, one_claim }
@@ -55,6 +55,18 @@ test "any other detail clashes, but not for another employer or effective date" 
   expect record(closing("T-2", Rating { ..other, employer: "bolt" })) == "recorded"
   expect record(closing("T-2", Rating { ..other, effective_date: day("2027-07-01") })) == "recorded"
   expect record(closing("T-3")) == "recorded"
+}
+
+test "a maximum is a detail too, and can be added once the earlier trigger has run" {
+  plan = SplitPlan { ..acme_plan, maximum_modifier: 1.10 }
+  with_maximum = closing("T-2", Rating { ..usual_rating(), plan })
+  rerate.record(closing("T-1", with_plan))
+  expect record(with_maximum) == clash_with_t1
+  expect run_pending() == ["acme T-1: #1, 1.20"]
+
+  expect record(with_maximum) == "recorded"
+  expect run_pending() == ["acme T-2: #2, 1.10"]
+  expect PolicySystems.received[1].split?.is_lowered_by_maximum == true
 }
 
 test "a repeat and a reused id are answered before any clash" {

@@ -6,7 +6,7 @@ import rerate { ClaimSystem, LedgerStore, MemoryStore, PolicySystems }
 import ../samples { acme_plan, claim_of, closing, day, from_accident, listed, medical }
 import ../samples { usual_claims, usual_rating }
 import ./fakes { FakeClaims, FakePolicies }
-import ./stored_ledgers { ledger_from_before_plans, stored_plan }
+import ./stored_ledgers { ledger_from_before_plans, ledger_with_t1_pending, stored_plan }
 
 with LedgerStore = MemoryStore.new(), ClaimSystem = FakeClaims {}, PolicySystems = FakePolicies {}
 
@@ -205,4 +205,21 @@ test "a stored trigger is refused if its plan doesn't suit its rating, even with
   (right, wrong) = each((":0.1000", ":0.4001"), (":2000000,", ":5000001,"), (":1500000,", ":0,"))
   expect saved.contains(right)
   expect json.try_decode<Ledger>(saved.replace(right, wrong)) is none
+}
+
+// The README warns of this.
+test "a pending trigger that has lost its maximum or its plan reads, and is rated without it" {
+  (plan, expected): (Text, Text) = each(
+    (
+      stored_plan.replace("}", `,"maximum_modifier":1.10}`),
+      "1500000 / 15000 / 185000 / 1300000: 1.10, lowered",
+    ),
+    (stored_plan, "1500000 / 15000 / 185000 / 1300000: 1.27"),
+    ("", "1500000.00: 12.60"),
+  )
+  ledger = json.decode<Ledger>(ledger_with_t1_pending(plan))
+  expect ledger.version() == 1 and LedgerStore.save(ledger, 0) is :saved
+
+  ClaimSystem.claims = listed([claim_of(1_500_000_00)])
+  expect rerate.run_pending() is [:revised(revision)] and figures(revision) == expected
 }

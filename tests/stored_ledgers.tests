@@ -35,6 +35,12 @@ pub fn ledger_from_before_withdrawals() -> Text {
   stored.replace("FIRST", stored_trigger("T-1")).replace("SECOND", stored_trigger("T-2", "C-11"))
 }
 
+// T-1 hasn't run, and its rating ends with this text for its plan.
+pub fn ledger_with_t1_pending(plan: Str) -> Text {
+  stored = `{"employer":"acme","triggers":{"T-1":FIRST},"revisions":{}}`
+  stored.replace("FIRST", stored_trigger("T-1", plan: plan))
+}
+
 // Neither T-1 nor T-2 has run, and only T-2 has the plan.
 pub fn ledger_with_a_clash() -> Text {
   stored = `{"employer":"acme","triggers":{"T-1":FIRST,"T-2":SECOND},"revisions":{}}`

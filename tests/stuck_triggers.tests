@@ -152,3 +152,15 @@ test "a trigger that's ready fetches for itself, and those after it go by that l
   expect run_pending_within(1s)
     == ["acme T-1: {c11_is_missing}", "acme T-2: #1, 1.16", "acme T-3: #2, 1.16"]
 }
+
+test "one fetch tells each trigger whether its claim is missing or its losses are too large" {
+  for at, claim_id in ["C-1", "C-11", "C-1"] {
+    rerate.record(closing("T-{at + 1}", claim_id: claim_id))
+  }
+
+  ClaimSystem.claims["C-3"] = claim_of(Int.max_value())
+  too_large = "the losses or the modifier are too large to hold"
+  expect run_pending_within(1s)
+    == ["acme T-1: {too_large}", "acme T-2: {c11_is_missing}", "acme T-3: {too_large}"]
+  expect ClaimSystem.current_claims.calls.size == 1 and PolicySystems.send never called
+}

@@ -39,6 +39,19 @@ test "a trigger with a mistyped date is withdrawn, and its correction is revisio
     == ["T-2 #1: 12000000 cents, 1.56, back to 2026-07-01"]
 }
 
+test "a mistaken backdating that has gone out can't be withdrawn, and its correction leaves it" {
+  rerate.record(closing("T-1", date: "2026-12-01"))
+  _ = rerate.run_pending()
+  expect rerate.withdraw("acme", "T-1") fails :already_finished
+
+  rerate.record(closing("T-2", date: "2027-01-12"))
+  _ = rerate.run_pending()
+  expect PolicySystems.received.map(in_detail) == [
+    "T-1 #1: 12000000 cents, 1.56, back to 2026-07-01",
+    "T-2 #2: 12000000 cents, 1.56, forward from 2027-01-12",
+  ]
+}
+
 test "withdrawing or recording a withdrawn trigger again changes nothing, and its id stays taken" {
   rerate.record(closing("T-1"))
   rerate.withdraw("acme", "T-1")
