@@ -35,8 +35,7 @@ fn Answers.send_once(edit self, revision: Revision) {
 // Adds the trigger's revision to the ledger. Claims that stopped an earlier trigger can show that
 // this one is stuck too, but no revision is made from those, since they may no longer be current.
 fn Answers.make_revision(edit self, edit ledger: Ledger, id: TriggerId) {
-  proved require ledger.triggers.has(id) and not ledger.revisions.has(id)
-  proved require ledger.unsent is none and not ledger.withdrawn.has(id)
+  proved require ledger.awaits_revision(id) and ledger.unsent is none
 
   trigger = ledger.triggers[id]
   date = trigger.rating.effective_date

@@ -1,5 +1,9 @@
 // What's remembered about one employer: its triggers, their revisions, and what has been sent or
 // withdrawn.
+//
+// A recorded trigger first *awaits its revision*. That revision is then *unsent* until the policy
+// systems accept it, and the trigger is *finished*. Only one that awaits its revision can be
+// *withdrawn* instead. A trigger is *pending* until it's finished or withdrawn.
 
 import json { Json }
 import ./losses { Claim, ClaimId }
@@ -46,7 +50,8 @@ pub fn Ledger.version(self) -> Int {
   @triggers.size + @withdrawn.size + 2 * @revisions.size - (if @unsent is none { 0 } else { 1 })
 }
 
-// Returns the triggers that are neither finished nor withdrawn, in the order of recording.
+// Returns the pending triggers in the order of `triggers`. That's only the order of recording if
+// the store keeps the order of JSON's keys.
 pub fn Ledger.pending(self) -> List<Trigger> {
   claim every id, trigger in @triggers {
     result.has(trigger) == not (@is_finished(id) or @withdrawn.has(id))
@@ -54,7 +59,17 @@ pub fn Ledger.pending(self) -> List<Trigger> {
 
   claim every trigger in result { @triggers.get(trigger.id) == trigger }
 
-  @triggers.values().filter(trigger => not (@is_finished(trigger.id) or @withdrawn.has(trigger.id)))
+  @triggers.values().filter(trigger => @is_pending(trigger.id))
+}
+
+internal fn Ledger.is_pending(self, id: TriggerId) -> Bool {
+  claim result == (@awaits_revision(id) or @unsent == id)
+
+  not (@is_finished(id) or @withdrawn.has(id)) and @triggers.has(id)
+}
+
+internal fn Ledger.awaits_revision(self, id: TriggerId) -> Bool {
+  not (@revisions.has(id) or @withdrawn.has(id)) and @triggers.has(id)
 }
 
 // Whether the policy systems have accepted this trigger's revision.
@@ -79,7 +94,7 @@ pub fn find_clash(ledger: Ledger, new: Trigger) -> TriggerId? {
   for id, earlier in ledger.triggers {
     if earlier.rating.effective_date == new.rating.effective_date
         and earlier.rating != new.rating
-        and not (ledger.revisions.has(id) or ledger.withdrawn.has(id)) {
+        and ledger.awaits_revision(id) {
       return id
     }
   }
@@ -99,7 +114,7 @@ pub fn add_trigger(edit ledger: Ledger, trigger: Trigger) {
 }
 
 pub fn mark_withdrawn(edit ledger: Ledger, id: TriggerId) {
-  require ledger.triggers.has(id), not ledger.revisions.has(id), not ledger.withdrawn.has(id)
+  require ledger.awaits_revision(id)
 
   claim ledger.withdraws(old ledger, id)
 
@@ -108,8 +123,7 @@ pub fn mark_withdrawn(edit ledger: Ledger, id: TriggerId) {
 
 // Makes the trigger's revision from these claims. Returns false if the amounts are too large.
 pub fn add_revision(edit ledger: Ledger, id: TriggerId, claims: Map<ClaimId, Claim>) -> Bool {
-  require ledger.triggers.has(id), not ledger.revisions.has(id), ledger.unsent is none
-  require not ledger.withdrawn.has(id)
+  require ledger.awaits_revision(id), ledger.unsent is none
   proved require claims.has(ledger.triggers[id].event.claim_id())
 
   claim result == (revise(ledger.triggers[id], claims, 1) is not none)

@@ -21,6 +21,15 @@ test "a trigger is pending until its revision has been sent" {
   expect ledger.unsent_revision() is none
 }
 
+test "only a trigger with no revision awaits one, and an unsent one is pending too" {
+  var ledger = busy_ledger()
+  add_trigger(edit ledger, closing("T-4"))
+  mark_withdrawn(edit ledger, "T-4")
+  ids: List<TriggerId> = ["T-1", "T-2", "T-3", "T-4", "never recorded"]
+  expect ids.filter(id => ledger.awaits_revision(id)) == ["T-3"]
+  expect ids.filter(id => ledger.is_pending(id)) == ["T-2", "T-3"]
+}
+
 test "a withdrawn trigger is kept but isn't pending, and counts as a change" {
   var ledger = busy_ledger()
   mark_withdrawn(edit ledger, "T-3")

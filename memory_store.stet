@@ -38,7 +38,7 @@ pub MemoryStore is LedgerStore {
   fn pending(self) -> LedgerStore.pending {
     claim result is :found(listed) and every _, ledger in @ledgers {
       every id, trigger in ledger.triggers {
-        ledger.is_finished(id) or ledger.withdrawn.has(id) or listed.has(trigger)
+        if ledger.is_pending(id) { listed.has(trigger) }
       }
     }
 

@@ -244,9 +244,7 @@ fn run_with(edit answers: Answers, employer: EmployerId, id: TriggerId) -> Revis
 // Sends the unsent revision, even if it's another trigger's, or else makes this trigger's. Returns
 // the ledger to save.
 fn next_step(edit answers: Answers, ledger: Ledger, id: TriggerId) -> Ledger {
-  proved require ledger.triggers.has(id)
-    and not ledger.is_finished(id)
-    and not ledger.withdrawn.has(id)
+  proved require ledger.is_pending(id)
 
   claim before PolicySystems.send(revision) { ledger.unsent_revision() == revision }
   claim before fetch_after(loaded, rating) {
