@@ -1,3 +1,5 @@
+// Hands out the pending triggers as handlers, for a caller that chooses when each one runs.
+
 part of rerate
 
 // A recorded trigger's rerate, ready to run later. Only the trigger is saved, so after a restart
@@ -41,67 +43,4 @@ pub fn pending_handlers() -> List<Handler> fails Problem
   }
 
   load_pending().map(Handler.new)
-}
-
-pub type Outcome = revised(Revision) | failed(Trigger, Problem)
-
-// Runs each pending trigger once. One that fails doesn't stop the rest, and stays pending unless it
-// has been withdrawn. A send or a fetch that has failed isn't tried again until the next call.
-pub fn run_pending() -> List<Outcome> fails Problem
-    uses LedgerStore, ClaimSystem, PolicySystems, tasks {
-  claim before PolicySystems.send(revision) { is_due(revision) }
-  claim before fetch_after(loaded, rating) { is_counted_afresh(loaded, rating) }
-  claim before LedgerStore.save(changed, version) { is_next_step(changed, version, Answers {}) }
-
-  claim LedgerStore.pending called
-  claim succeeds == (last LedgerStore.pending returned :found(_))
-  claim if succeeds {
-    last LedgerStore.pending returned :found(listed)
-      and run_with.calls.size == listed.size
-      and result.size == listed.size
-      and every at, outcome in result { outcome.is_for(listed[at]) }
-  }
-
-  triggers = load_pending()
-
-  // An employer's answers may hold all its claims, so they're dropped after its last trigger.
-  var last_at = Map<EmployerId, Int>()
-  for at, trigger in triggers { last_at[trigger.rating.employer] = at }
-
-  // A Handler counts as a task, so using those here would rule out a provider that keeps state and
-  // also waits.
-  var answers = Map<EmployerId, Answers>(), outcomes = List<Outcome>()
-  for done, trigger in triggers {
-    invariant every _, kept in answers { kept.are_genuine(Answers {}) }
-    invariant run_with.calls.size == done and outcomes.size == done
-
-    employer = trigger.rating.employer
-    var own = answers.swap_remove(employer) else Answers {}
-    outcomes.push(outcome_of(edit own, trigger))
-    if last_at.get(employer) != done { answers[employer] = own }
-  }
-
-  outcomes
-}
-
-fn outcome_of(edit answers: Answers, trigger: Trigger) -> Outcome {
-  claim result.is_for(trigger)
-  claim match result {
-    :revised(revision) => run_with(_, trigger.rating.employer, trigger.id) returned revision
-    :failed(_, problem) => run_with(_, trigger.rating.employer, trigger.id) failed problem
-  }
-
-  revision = run_with(edit answers, trigger.rating.employer, trigger.id) catch problem {
-    return :failed(trigger, problem)
-  }
-
-  :revised(revision)
-}
-
-spec fn Outcome.is_for(self, trigger: Trigger) -> Bool {
-  match self {
-    :revised(revision) => revision.trigger.rating.employer == trigger.rating.employer
-      and revision.trigger.id == trigger.id
-    :failed(named, _) => named == trigger
-  }
 }

@@ -4,7 +4,7 @@ pub module
 
 must only panic explicitly
 
-part answers, handlers, memory_store, ports, run_rules
+part answers, handlers, memory_store, ports, run_rules, run_steps
 
 import runs
 import tasks
@@ -204,75 +204,45 @@ pub fn run(employer: EmployerId, id: TriggerId) -> Revision fails Problem
   run_with(edit answers, employer, id)
 }
 
-// Does what `run` does, but goes by these answers where it can, and adds to them.
-fn run_with(edit answers: Answers, employer: EmployerId, id: TriggerId) -> Revision {
-  claim before LedgerStore.load(asked) { asked == employer }
+pub type Outcome = revised(Revision) | failed(Trigger, Problem)
+
+// Runs each pending trigger once. One that fails doesn't stop the rest, and stays pending unless it
+// has been withdrawn. A send or a fetch that has failed isn't tried again until the next call.
+pub fn run_pending() -> List<Outcome> fails Problem
+    uses LedgerStore, ClaimSystem, PolicySystems, tasks {
   claim before PolicySystems.send(revision) { is_due(revision) }
   claim before fetch_after(loaded, rating) { is_counted_afresh(loaded, rating) }
-  claim before LedgerStore.save(changed, version) { is_next_step(changed, version, old answers) }
-  claim before LedgerStore.save(changed, _) { changed.unsent is none or changed.unsent == id }
-  claim if succeeds { is_stored_as_sent(result, employer, id) }
-  claim if is_found_withdrawn(id) { fails (:withdrawn | :wrong_ledger) }
-  claim if identical(old answers, Answers {}) and fails problem { has_cause(problem, employer, id) }
-  claim answers.are_genuine(old answers)
+  claim before LedgerStore.save(changed, version) { is_next_step(changed, version, Answers {}) }
 
-  var seen_version = -1
-  loop {
-    invariant seen_version == -1
-      or (last LedgerStore.save(_, version) returned (:saved | :conflict)
-        and version == seen_version)
-    invariant answers.are_genuine(old answers)
-
-    // On its own, a run ends at its first setback, so it only ever fails on a fresh answer.
-    invariant if identical(old answers, Answers {}) {
-      answers.stop_nothing()
-        and every date, fetch in answers.revised_from { fetch.is_latest_for(date) }
-    }
-
-    ledger = load(employer, newer_than: seen_version)
-    if not ledger.triggers.has(id) { fail Problem.unknown_trigger }
-    if ledger.withdrawn.has(id) { fail Problem.withdrawn }
-    if ledger.is_finished(id) { return ledger.revisions[id] }
-
-    // If another call saved first, its work stands, and this step is worked out again from there.
-    // If this one did, the claims that it kept are outdated, and only take up memory.
-    if save(next_step(edit answers, ledger, id), ledger) { answers.revised_from = Map() }
-    seen_version = ledger.version()
-  }
-}
-
-// Sends the unsent revision, even if it's another trigger's, or else makes this trigger's. Returns
-// the ledger to save.
-fn next_step(edit answers: Answers, ledger: Ledger, id: TriggerId) -> Ledger {
-  proved require ledger.is_pending(id)
-
-  claim before PolicySystems.send(revision) { ledger.unsent_revision() == revision }
-  claim before fetch_after(loaded, rating) {
-    identical(loaded, ledger) and rating.employer == ledger.employer
+  claim LedgerStore.pending called
+  claim succeeds == (last LedgerStore.pending returned :found(_))
+  claim if succeeds {
+    last LedgerStore.pending returned :found(listed)
+      and run_with.calls.size == listed.size
+      and result.size == listed.size
+      and every at, outcome in result { outcome.is_for(listed[at]) }
   }
 
-  claim if succeeds { is_step(result, ledger, old answers) }
-  claim if succeeds { result.unsent is none or result.unsent == id }
-  claim answers.are_genuine(old answers)
-  claim if succeeds and (old answers).stop_nothing() { answers.stop_nothing() }
-  claim if succeeds
-      and every date, fetch in (old answers).revised_from { fetch.rating.effective_date == date } {
-    every date, fetch in answers.revised_from {
-      fetch.is_latest_for(date)
-        or ((old answers).has_kept(date, fetch)
-          and ClaimSystem.current_claims(fetch.rating) never called)
-    }
+  triggers = load_pending()
+
+  // An employer's answers may hold all its claims, so they're dropped after its last trigger.
+  var last_at = Map<EmployerId, Int>()
+  for at, trigger in triggers { last_at[trigger.rating.employer] = at }
+
+  // A Handler counts as a task, so using those here would rule out a provider that keeps state and
+  // also waits.
+  var answers = Map<EmployerId, Answers>(), outcomes = List<Outcome>()
+  for done, trigger in triggers {
+    invariant every _, kept in answers { kept.are_genuine(Answers {}) }
+    invariant run_with.calls.size == done and outcomes.size == done
+
+    employer = trigger.rating.employer
+    var own = answers.swap_remove(employer) else Answers {}
+    outcomes.push(outcome_of(edit own, trigger))
+    if last_at.get(employer) != done { answers[employer] = own }
   }
 
-  var changed = copy ledger
-  if ledger.unsent_revision() is some(revision) {
-    answers.send_once(revision)
-    mark_sent(edit changed)
-  } else {
-    answers.make_revision(edit changed, id)
-  }
-
-  changed
+  outcomes
 }
 
 // Returns all that's been recorded for an employer, including its revisions and withdrawals.

@@ -105,3 +105,11 @@ spec fn has_cause(problem: Problem, employer: EmployerId, id: TriggerId) -> Bool
     else => is_stores_fault(problem, employer)
   }
 }
+
+spec fn Outcome.is_for(self, trigger: Trigger) -> Bool {
+  match self {
+    :revised(revision) => revision.trigger.rating.employer == trigger.rating.employer
+      and revision.trigger.id == trigger.id
+    :failed(named, _) => named == trigger
+  }
+}

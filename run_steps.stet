@@ -1,0 +1,88 @@
+// Takes one trigger through the steps of a run, for both `run` and `run_pending`.
+
+part of rerate
+
+// Does what `run` does, but goes by these answers where it can, and adds to them.
+fn run_with(edit answers: Answers, employer: EmployerId, id: TriggerId) -> Revision {
+  claim before LedgerStore.load(asked) { asked == employer }
+  claim before PolicySystems.send(revision) { is_due(revision) }
+  claim before fetch_after(loaded, rating) { is_counted_afresh(loaded, rating) }
+  claim before LedgerStore.save(changed, version) { is_next_step(changed, version, old answers) }
+  claim before LedgerStore.save(changed, _) { changed.unsent is none or changed.unsent == id }
+  claim if succeeds { is_stored_as_sent(result, employer, id) }
+  claim if is_found_withdrawn(id) { fails (:withdrawn | :wrong_ledger) }
+  claim if identical(old answers, Answers {}) and fails problem { has_cause(problem, employer, id) }
+  claim answers.are_genuine(old answers)
+
+  var seen_version = -1
+  loop {
+    invariant seen_version == -1
+      or (last LedgerStore.save(_, version) returned (:saved | :conflict)
+        and version == seen_version)
+    invariant answers.are_genuine(old answers)
+
+    // On its own, a run ends at its first setback, so it only ever fails on a fresh answer.
+    invariant if identical(old answers, Answers {}) {
+      answers.stop_nothing()
+        and every date, fetch in answers.revised_from { fetch.is_latest_for(date) }
+    }
+
+    ledger = load(employer, newer_than: seen_version)
+    if not ledger.triggers.has(id) { fail Problem.unknown_trigger }
+    if ledger.withdrawn.has(id) { fail Problem.withdrawn }
+    if ledger.is_finished(id) { return ledger.revisions[id] }
+
+    // If another call saved first, its work stands, and this step is worked out again from there.
+    // If this one did, the claims that it kept are outdated, and only take up memory.
+    if save(next_step(edit answers, ledger, id), ledger) { answers.revised_from = Map() }
+    seen_version = ledger.version()
+  }
+}
+
+// Sends the unsent revision, even if it's another trigger's, or else makes this trigger's. Returns
+// the ledger to save.
+fn next_step(edit answers: Answers, ledger: Ledger, id: TriggerId) -> Ledger {
+  proved require ledger.is_pending(id)
+
+  claim before PolicySystems.send(revision) { ledger.unsent_revision() == revision }
+  claim before fetch_after(loaded, rating) {
+    identical(loaded, ledger) and rating.employer == ledger.employer
+  }
+
+  claim if succeeds { is_step(result, ledger, old answers) }
+  claim if succeeds { result.unsent is none or result.unsent == id }
+  claim answers.are_genuine(old answers)
+  claim if succeeds and (old answers).stop_nothing() { answers.stop_nothing() }
+  claim if succeeds
+      and every date, fetch in (old answers).revised_from { fetch.rating.effective_date == date } {
+    every date, fetch in answers.revised_from {
+      fetch.is_latest_for(date)
+        or ((old answers).has_kept(date, fetch)
+          and ClaimSystem.current_claims(fetch.rating) never called)
+    }
+  }
+
+  var changed = copy ledger
+  if ledger.unsent_revision() is some(revision) {
+    answers.send_once(revision)
+    mark_sent(edit changed)
+  } else {
+    answers.make_revision(edit changed, id)
+  }
+
+  changed
+}
+
+fn outcome_of(edit answers: Answers, trigger: Trigger) -> Outcome {
+  claim result.is_for(trigger)
+  claim match result {
+    :revised(revision) => run_with(_, trigger.rating.employer, trigger.id) returned revision
+    :failed(_, problem) => run_with(_, trigger.rating.employer, trigger.id) failed problem
+  }
+
+  revision = run_with(edit answers, trigger.rating.employer, trigger.id) catch problem {
+    return :failed(trigger, problem)
+  }
+
+  :revised(revision)
+}
