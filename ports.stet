@@ -42,9 +42,9 @@ fn unless_canceled(outage: Problem) -> Problem {
 
 // Returns the employer's ledger, or an empty one. A caller that comes back after a save passes the
 // version that it had, so that a store which never moves on can't keep it in a loop.
-fn load(employer: EmployerId, newer_than: Int = -1) -> Ledger {
+fn load(employer: EmployerId, newer_than: Int? = none) -> Ledger {
   claim if succeeds {
-    result.employer == employer and result.version() > newer_than
+    result.employer == employer and if newer_than is some(seen) { result.version() > seen }
   }
 
   claim if succeeds { was_just_loaded(result) }
@@ -56,9 +56,10 @@ fn load(employer: EmployerId, newer_than: Int = -1) -> Ledger {
       :store_down(_) =>
         last LedgerStore.load(_) returned answer and answer is not (:found(_) | :missing)
       :canceled => last LedgerStore.load(_) returned :canceled or unless_canceled returned :canceled
-      :wrong_ledger => (last LedgerStore.load(_) returned :missing and newer_than >= 0)
+      :wrong_ledger => (last LedgerStore.load(_) returned :missing and newer_than is not none)
         or (last LedgerStore.load(_) returned :found(stored)
-          and (stored.employer != employer or stored.version() <= newer_than))
+          and (stored.employer != employer
+            or (newer_than is some(seen) and stored.version() <= seen)))
       else => false
     }
   }
@@ -71,7 +72,8 @@ fn load(employer: EmployerId, newer_than: Int = -1) -> Ledger {
     :timed_out | :malformed | :cut_short(_) => fail unless_canceled(:store_down(no_answer))
   }
 
-  if ledger.employer != employer or ledger.version() <= newer_than { fail Problem.wrong_ledger }
+  if ledger.employer != employer { fail Problem.wrong_ledger }
+  if newer_than is some(seen) and ledger.version() <= seen { fail Problem.wrong_ledger }
   ledger
 }
 

@@ -193,8 +193,11 @@ pub fn run(employer: EmployerId, id: TriggerId) -> Revision fails Problem
     uses LedgerStore, ClaimSystem, PolicySystems, tasks {
   claim before LedgerStore.load(asked) { asked == employer }
   claim before PolicySystems.send(revision) { is_due(revision) }
-  claim before fetch_after(loaded, rating) { is_counted_afresh(loaded, rating) }
-  claim before LedgerStore.save(changed, version) { is_next_step(changed, version, Answers {}) }
+  claim before fetch_after(loaded, rating) { was_just_loaded_for(loaded, rating) }
+  claim before LedgerStore.save(changed, version) {
+    advances_loaded_ledger(changed, version, Answers {})
+  }
+
   claim before LedgerStore.save(changed, _) { changed.unsent is none or changed.unsent == id }
   claim if succeeds { is_stored_as_sent(result, employer, id) }
   claim if is_found_withdrawn(id) { fails (:withdrawn | :wrong_ledger) }
@@ -211,8 +214,10 @@ pub type Outcome = revised(Revision) | failed(Trigger, Problem)
 pub fn run_pending() -> List<Outcome> fails Problem
     uses LedgerStore, ClaimSystem, PolicySystems, tasks {
   claim before PolicySystems.send(revision) { is_due(revision) }
-  claim before fetch_after(loaded, rating) { is_counted_afresh(loaded, rating) }
-  claim before LedgerStore.save(changed, version) { is_next_step(changed, version, Answers {}) }
+  claim before fetch_after(loaded, rating) { was_just_loaded_for(loaded, rating) }
+  claim before LedgerStore.save(changed, version) {
+    advances_loaded_ledger(changed, version, Answers {})
+  }
 
   claim LedgerStore.pending called
   claim succeeds == (last LedgerStore.pending returned :found(_))

@@ -7,23 +7,23 @@ spec fn is_due(revision: Revision) -> Bool {
   last LedgerStore.load(_) returned :found(stored) and stored.unsent_revision() == revision
 }
 
-// A fetch's count of revisions comes from its employer's ledger, as that was loaded just before.
-spec fn is_counted_afresh(ledger: Ledger, rating: Rating) -> Bool {
+// This is the ledger of the rating's employer, so a fetch can take its count of revisions from it.
+spec fn was_just_loaded_for(ledger: Ledger, rating: Rating) -> Bool {
   was_just_loaded(ledger) and ledger.employer == rating.employer
 }
 
 // A save is one step on from the ledger that was just loaded, and asks to replace just that
 // version.
-spec fn is_next_step(changed: Ledger, version: Int, earlier: Answers) -> Bool {
+spec fn advances_loaded_ledger(changed: Ledger, version: Int, earlier: Answers) -> Bool {
   last LedgerStore.load(_) returned :found(stored)
     and version == stored.version()
-    and is_step(changed, stored, earlier)
+    and follows_from_answers(changed, stored, earlier)
 }
 
 // A revision is only marked as sent once the policy systems have accepted it. A new one is made
 // from claims that were fetched for its rating, when the ledger already had as many revisions as
 // now. An answer among `earlier` counts too, so the public calls claim this with none.
-spec fn is_step(changed: Ledger, stored: Ledger, earlier: Answers) -> Bool {
+spec fn follows_from_answers(changed: Ledger, stored: Ledger, earlier: Answers) -> Bool {
   changed.follows(stored)
     and if stored.unsent_revision() is some(due) {
       changed.marks_sent(stored) and (was_accepted(due) or earlier.accepted == due)
@@ -57,7 +57,8 @@ spec fn Answers.has_kept(self, date: Date, fetch: Fetch) -> Bool {
   @revised_from.has(date) and identical(@revised_from[date], fetch)
 }
 
-spec fn Answers.stop_nothing(self) -> Bool {
+// Nothing here would fail a run before it had asked for itself.
+spec fn Answers.have_no_setbacks(self) -> Bool {
   @failed_sends.is_empty() and @failed_fetches.is_empty() and @stuck_on.is_empty()
 }
 

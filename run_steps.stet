@@ -6,24 +6,27 @@ part of rerate
 fn run_with(edit answers: Answers, employer: EmployerId, id: TriggerId) -> Revision {
   claim before LedgerStore.load(asked) { asked == employer }
   claim before PolicySystems.send(revision) { is_due(revision) }
-  claim before fetch_after(loaded, rating) { is_counted_afresh(loaded, rating) }
-  claim before LedgerStore.save(changed, version) { is_next_step(changed, version, old answers) }
+  claim before fetch_after(loaded, rating) { was_just_loaded_for(loaded, rating) }
+  claim before LedgerStore.save(changed, version) {
+    advances_loaded_ledger(changed, version, old answers)
+  }
+
   claim before LedgerStore.save(changed, _) { changed.unsent is none or changed.unsent == id }
   claim if succeeds { is_stored_as_sent(result, employer, id) }
   claim if is_found_withdrawn(id) { fails (:withdrawn | :wrong_ledger) }
   claim if identical(old answers, Answers {}) and fails problem { has_cause(problem, employer, id) }
   claim answers.are_genuine(old answers)
 
-  var seen_version = -1
+  var seen_version: Int? = none
   loop {
-    invariant seen_version == -1
+    invariant seen_version is none
       or (last LedgerStore.save(_, version) returned (:saved | :conflict)
         and version == seen_version)
     invariant answers.are_genuine(old answers)
 
     // On its own, a run ends at its first setback, so it only ever fails on a fresh answer.
     invariant if identical(old answers, Answers {}) {
-      answers.stop_nothing()
+      answers.have_no_setbacks()
         and every date, fetch in answers.revised_from { fetch.is_latest_for(date) }
     }
 
@@ -49,10 +52,10 @@ fn next_step(edit answers: Answers, ledger: Ledger, id: TriggerId) -> Ledger {
     identical(loaded, ledger) and rating.employer == ledger.employer
   }
 
-  claim if succeeds { is_step(result, ledger, old answers) }
+  claim if succeeds { follows_from_answers(result, ledger, old answers) }
   claim if succeeds { result.unsent is none or result.unsent == id }
   claim answers.are_genuine(old answers)
-  claim if succeeds and (old answers).stop_nothing() { answers.stop_nothing() }
+  claim if succeeds and (old answers).have_no_setbacks() { answers.have_no_setbacks() }
   claim if succeeds
       and every date, fetch in (old answers).revised_from { fetch.rating.effective_date == date } {
     every date, fetch in answers.revised_from {
