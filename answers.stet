@@ -39,17 +39,17 @@ fn Answers.make_revision(edit self, edit ledger: Ledger, id: TriggerId) {
 
   trigger = ledger.triggers[id]
   date = trigger.rating.effective_date
-  claim_id = trigger.event.claim_id()
   if @failed_fetches.get(date) is some(problem) { fail problem }
-  if @stuck_on.get(date) is some(latest)
-      and not (latest.has(claim_id) and revise(trigger, latest, 1) is not none) {
-    fail why_unusable(latest, claim_id)
-  }
+  if @stuck_on.get(date) is some(latest) { _ = assess_for(trigger, latest) }
 
   fetch = @fetch_once(ledger, trigger.rating)
-  is_revised = fetch.claims.has(claim_id) and add_revision(edit ledger, id, fetch.claims)
-  if not is_revised or @stuck_on.has(date) { @stuck_on[date] = fetch.claims }
-  if not is_revised { fail why_unusable(fetch.claims, claim_id) }
+  assessment = assess_for(trigger, fetch.claims) catch problem {
+    @stuck_on[date] = fetch.claims
+    fail problem
+  }
+
+  add_revision(edit ledger, id, fetch.claims, assessment)
+  if @stuck_on.has(date) { @stuck_on[date] = fetch.claims }
   @revised_from[date] = fetch
 }
 
@@ -80,7 +80,9 @@ fn fetch_after(loaded: Ledger, rating: Rating) -> Fetch {
   Fetch { rating, claims: fetch_claims(rating), revision_count: loaded.revisions.size }
 }
 
-// Why these claims gave no revision for a trigger that names this one.
-fn why_unusable(claims: Map<ClaimId, Claim>, claim_id: ClaimId) -> Problem {
-  if claims.has(claim_id) { :too_large } else { :claim_missing(claim_id) }
+// Fails if these claims can't give the trigger a revision.
+fn assess_for(trigger: Trigger, claims: Map<ClaimId, Claim>) -> Assessment {
+  claim_id = trigger.event.claim_id()
+  if not claims.has(claim_id) { fail Problem.claim_missing(claim_id) }
+  assess(trigger.rating, claims) else fail Problem.too_large
 }

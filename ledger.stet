@@ -7,7 +7,7 @@
 
 import json { Json }
 import ./losses { Claim, ClaimId }
-import ./revision { EmployerId, Revision, Trigger, TriggerId, revise }
+import ./revision { Assessment, EmployerId, Revision, Trigger, TriggerId, assess, revise }
 
 // Only the newest revision can be unsent, so the policy systems get them in order.
 pub type Ledger {
@@ -121,22 +121,21 @@ pub fn mark_withdrawn(edit ledger: Ledger, id: TriggerId) {
   ledger.withdrawn.add(id)
 }
 
-// Makes the trigger's revision from these claims. Returns false if the amounts are too large.
-pub fn add_revision(edit ledger: Ledger, id: TriggerId, claims: Map<ClaimId, Claim>) -> Bool {
+// Makes the trigger's revision from the assessment of these claims.
+pub fn add_revision(
+  edit ledger: Ledger,
+  id: TriggerId,
+  claims: Map<ClaimId, Claim>,
+  assessment: Assessment,
+) {
   require ledger.awaits_revision(id), ledger.unsent is none
   proved require claims.has(ledger.triggers[id].event.claim_id())
+  proved require assess(ledger.triggers[id].rating, claims) == assessment
 
-  claim result == (revise(ledger.triggers[id], claims, 1) is not none)
-  claim if result {
-    ledger.adds_revision(old ledger, id, claims)
-  } else {
-    identical(ledger, old ledger)
-  }
+  claim ledger.adds_revision(old ledger, id, claims)
 
-  revision = revise(ledger.triggers[id], claims, ledger.revisions.size + 1) else return false
-  ledger.revisions[id] = revision
+  ledger.revisions[id] = revise(ledger.triggers[id], claims, assessment, ledger.revisions.size + 1)
   ledger.unsent = id
-  true
 }
 
 pub fn mark_sent(edit ledger: Ledger) {

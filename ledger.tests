@@ -1,13 +1,19 @@
 import ./revision { Rating }
 import ./samples { closing, one_claim, usual_rating }
 
+fn revise_with_losses(edit ledger: Ledger, id: TriggerId, losses: Int) {
+  claims = one_claim(losses)
+  assessment = assess(ledger.triggers[id].rating, claims) else panic("those losses are small")
+  add_revision(edit ledger, id, claims, assessment)
+}
+
 // T-1 is finished, T-2's revision is unsent, and T-3 has none yet.
 fn busy_ledger() -> Ledger {
   var ledger = Ledger.new("acme")
   for id in ["T-1", "T-2", "T-3"] { add_trigger(edit ledger, closing(id)) }
-  _ = add_revision(edit ledger, "T-1", one_claim(25_000_00))
+  revise_with_losses(edit ledger, "T-1", 25_000_00)
   mark_sent(edit ledger)
-  _ = add_revision(edit ledger, "T-2", one_claim(12_500_00))
+  revise_with_losses(edit ledger, "T-2", 12_500_00)
   ledger
 }
 
@@ -78,7 +84,7 @@ test "a ledger reads as a database returns it" {
   var ledger = Ledger.new("acme")
   rating = Rating { ..usual_rating(), expected_losses: 10_000_00, credibility: 0.5 }
   add_trigger(edit ledger, closing("T-1", rating))
-  _ = add_revision(edit ledger, "T-1", one_claim(6_000_00))
+  revise_with_losses(edit ledger, "T-1", 6_000_00)
   expect json.decode<Ledger>(stored) == ledger and ledger.version() == 2
 }
 
@@ -110,7 +116,7 @@ fn numbered(numbers: [Int]) -> Text {
   var ledger = Ledger.new("acme")
   for n in 1..=numbers.size {
     add_trigger(edit ledger, closing("T-{n}"))
-    _ = add_revision(edit ledger, "T-{n}", one_claim(n))
+    revise_with_losses(edit ledger, "T-{n}", n)
     mark_sent(edit ledger)
   }
 

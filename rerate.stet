@@ -12,7 +12,7 @@ import time { Date }
 import ./ledger as ledgers { add_revision, add_trigger, find_clash, mark_sent, mark_withdrawn }
 import ./losses
 import ./modifier
-import ./revision as revisions { revise }
+import ./revision as revisions { Assessment, assess }
 import ./split_plan
 
 pub type AccidentId = losses.AccidentId

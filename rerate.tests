@@ -1,5 +1,5 @@
 import tasks
-import ./samples { claim_of, closing, day, one_claim, usual_rating }
+import ./samples { claim_of, closing, day, one_claim, revision_from, usual_rating }
 import ./tests/fakes { FakeClaims, FakePolicies }
 
 with LedgerStore = MemoryStore.new(),
@@ -203,7 +203,7 @@ test "a handler answers as run does" (trigger: Trigger, others: Map<ClaimId, Cla
   if not claims.has(id) {
     expect outcomes == [:failed(trigger, :claim_missing(id))] and PolicySystems.received == []
     expect run(trigger.rating.employer, trigger.id) fails :claim_missing(id)
-  } else if revise(trigger, claims, 1) is some(revision) {
+  } else if revision_from(trigger, claims) is some(revision) {
     expect outcomes == [:revised(revision)] and PolicySystems.received == [revision]
     expect run(trigger.rating.employer, trigger.id) == revision
   } else {

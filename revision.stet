@@ -119,26 +119,49 @@ pub type Revision {
 
 pub Revision is Json
 
+// What a rating's claims come to. It has a split just when the rating has a plan.
+pub data Assessment { losses: Cents, modifier: Modifier, split: SplitFigures? }
+
 // Returns none if the losses or the modifier are too large to hold.
-pub fn revise(trigger: Trigger, claims: Map<ClaimId, Claim>, number: RevisionNumber) -> Revision? {
-  proved require claims.has(trigger.event.claim_id())
-
-  claim if result is some(revision) {
-    revision.trigger == trigger and revision.number == number and revision.is_based_on(claims)
-  }
-
+pub fn assess(rating: Rating, claims: Map<ClaimId, Claim>) -> Assessment? {
   claim (result is not none)
     == (total_losses(claims) is some(total)
-      and if trigger.rating.plan is some(plan) {
+      and if rating.plan is some(plan) {
         plan.maximum_modifier is not none
-          or hundredths_under(plan, trigger.rating, claims) <= Int.max_value()
+          or hundredths_under(plan, rating, claims) <= Int.max_value()
       } else {
-        modifier_for(total, trigger.rating.expected_losses, trigger.rating.credibility) is not none
+        modifier_for(total, rating.expected_losses, rating.credibility) is not none
       })
 
-  rating = trigger.rating
   losses = try total_losses(claims)
-  (modifier, split) = try rating.rate(claims, losses)
+  plan = rating.plan else {
+    modifier = try modifier_for(losses, rating.expected_losses, rating.credibility)
+    return Assessment { losses, modifier, split: none }
+  }
+
+  Counted { primary, excess } = count_losses(claims, plan)
+  PlanModifier { modifier, is_lowered_by_maximum } =
+    try modifier_under(plan, primary, excess, rating.expected_losses, rating.credibility)
+  left_out = losses - primary - excess
+  split = SplitFigures { primary, excess, left_out, is_lowered_by_maximum }
+  Assessment { losses, modifier, split }
+}
+
+// Dates and numbers the assessment of these claims. They're only passed for the proof.
+pub fn revise(
+  trigger: Trigger,
+  claims: Map<ClaimId, Claim>,
+  assessment: Assessment,
+  number: RevisionNumber,
+) -> Revision {
+  proved require claims.has(trigger.event.claim_id())
+  proved require assess(trigger.rating, claims) == assessment
+
+  claim result.trigger == trigger and result.number == number and result.is_based_on(claims)
+  claim result.modifier == assessment.modifier
+
+  rating = trigger.rating
+  Assessment { losses, modifier, split } = assessment
   is_retroactive = rating.window.has(trigger.date)
   applies_from = if is_retroactive or trigger.date < rating.effective_date {
     rating.effective_date
@@ -147,18 +170,6 @@ pub fn revise(trigger: Trigger, claims: Map<ClaimId, Claim>, number: RevisionNum
   }
 
   Revision { trigger, number, losses, modifier, is_retroactive, applies_from, split }
-}
-
-// Returns the modifier, with its figures if there's a plan, or none if it's too large to hold.
-fn Rating.rate(self, claims: Map<ClaimId, Claim>, losses: Cents) -> (Modifier, SplitFigures?)? {
-  proved require losses == claims.values().sum(each => each.net_loss())
-
-  plan = @plan else return (try modifier_for(losses, @expected_losses, @credibility), none)
-  Counted { primary, excess } = count_losses(claims, plan)
-  PlanModifier { modifier, is_lowered_by_maximum } =
-    try modifier_under(plan, primary, excess, @expected_losses, @credibility)
-  left_out = losses - primary - excess
-  (modifier, SplitFigures { primary, excess, left_out, is_lowered_by_maximum })
 }
 
 fn Window.has(self, date: Date) -> Bool { @first_day <= date <= @last_day }
@@ -194,26 +205,25 @@ spec fn hundredths_under(plan: SplitPlan, rating: Rating, claims: Map<ClaimId, C
 
 // With or without a plan, a lower valuation or a further recovery never costs the employer more.
 pub proof fn better_claims_never_raise_the_modifier(
-  trigger: Trigger,
+  rating: Rating,
   lower: Map<ClaimId, Claim>,
   higher: Map<ClaimId, Claim>,
-  numbers: (RevisionNumber, RevisionNumber),
 ) {
-  require are_no_worse(lower, higher), lower.has(trigger.event.claim_id())
+  require are_no_worse(lower, higher)
 
-  claim if revise(trigger, higher, numbers.0) is some(before) {
-    revise(trigger, lower, numbers.1) is some(after) and after.modifier <= before.modifier
+  claim if assess(rating, higher) is some(before) {
+    assess(rating, lower) is some(after) and after.modifier <= before.modifier
   }
 
   better_claims_have_lower_losses(lower, higher)
-  if trigger.rating.plan is some(plan) {
+  if rating.plan is some(plan) {
     better_claims_count_for_less(lower, higher, plan)
     less_counted_is_never_rated_higher(
       plan,
       (primary_total(lower, plan), counted_total(lower, plan) - primary_total(lower, plan)),
       (primary_total(higher, plan), counted_total(higher, plan) - primary_total(higher, plan)),
-      trigger.rating.expected_losses,
-      trigger.rating.credibility,
+      rating.expected_losses,
+      rating.credibility,
     )
   }
 }

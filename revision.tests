@@ -1,8 +1,8 @@
-import ./samples { claim_of, closing, day, listed, one_claim, usual_rating, valued }
+import ./samples { claim_of, closing, day, listed, one_claim, revision_from, usual_rating, valued }
 import ./tests/plain_plan { PlainClaim, rate_plainly }
 
 fn revised(trigger: Trigger) -> Revision {
-  revise(trigger, one_claim(25_000_00), 1) else panic("those losses are small")
+  revision_from(trigger, one_claim(25_000_00)) else panic("those losses are small")
 }
 
 // Whether a trigger on this date is retroactive, and when its revision applies from.
@@ -36,7 +36,7 @@ test "a window can open after the effective date, and last one day" {
 
 test "there's no revision if the modifier is too large to hold" {
   rating = Rating { ..usual_rating(), expected_losses: 1 }
-  expect revise(closing("T-1", rating), one_claim(Int.max_value()), 1) is none
+  expect revision_from(closing("T-1", rating), one_claim(Int.max_value())) is none
 }
 
 // With amounts this small and so few ids, claims often share an accident and reach its limits.
@@ -76,7 +76,7 @@ test "a plan's figures agree with a plain version" (
   terms: Terms,
 ) {
   samples = [own] + others
-  revision = revise(terms.trigger(), listed(samples.map(each => each.as_claim())), 1)
+  revision = revision_from(terms.trigger(), listed(samples.map(each => each.as_claim())))
     else panic("those losses are small")
   plain = samples.map(each => PlainClaim {
     net: each.incurred,
@@ -90,8 +90,8 @@ test "a plan's figures agree with a plain version" (
 
 test "the order of the claims doesn't matter" (own: Sample, others: List<Sample>, terms: Terms) {
   claims = ([own] + others).map(each => each.as_claim())
-  expect revise(terms.trigger(), listed(claims), 1)
-    == revise(terms.trigger(), listed(claims.reversed()), 1)
+  expect revision_from(terms.trigger(), listed(claims))
+    == revision_from(terms.trigger(), listed(claims.reversed()))
 }
 
 test "a lower valuation or a further recovery never raises the modifier" (
@@ -101,12 +101,13 @@ test "a lower valuation or a further recovery never raises the modifier" (
   amount: Small,
 ) {
   var claims = listed(([own] + others).map(each => each.as_claim()))
-  before = revise(terms.trigger(), claims, 1) else panic("those losses are small")
+  before = revision_from(terms.trigger(), claims) else panic("those losses are small")
   if each(false, true) {
     claims["C-1"].recoveries.push(amount)
   } else {
     claims["C-1"].valuations.push(valued("2026-09-15", min(amount, own.incurred)))
   }
 
-  expect revise(terms.trigger(), claims, 2) is some(after) and after.modifier <= before.modifier
+  expect revision_from(terms.trigger(), claims, 2) is some(after)
+    and after.modifier <= before.modifier
 }

@@ -95,7 +95,7 @@ spec fn has_cause(problem: Problem, employer: EmployerId, id: TriggerId) -> Bool
       and stored.triggers.get(id) is some(trigger)
       and last ClaimSystem.current_claims(trigger.rating) returned :found(claims)
       and claims.has(trigger.event.claim_id())
-      and revise(trigger, claims, 1) is none
+      and assess(trigger.rating, claims) is none
     :claim_system_down(_) =>
       last ClaimSystem.current_claims(_) returned answer and answer is not :found(_)
     :policy_systems_down(_) =>

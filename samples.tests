@@ -3,7 +3,7 @@
 import time { Date }
 import ./losses { Cents, Claim, ClaimId, Valuation }
 import ./rerate { Outcome }
-import ./revision { EmployerId, Rating, Revision, Trigger, TriggerId, Window }
+import ./revision { EmployerId, Rating, Revision, Trigger, TriggerId, Window, assess, revise }
 import ./split_plan { SplitPlan }
 
 pub fn day(text: Str) -> Date { Date.parse(text) else panic("a test's date is valid") }
@@ -61,6 +61,11 @@ pub fn closing(
   date: Str = "2026-09-15",
 ) -> Trigger {
   Trigger { id, rating, event: :claim_closed(claim_id), date: day(date) }
+}
+
+// The trigger's revision from these claims, or none if the amounts are too large.
+pub fn revision_from(trigger: Trigger, claims: Map<ClaimId, Claim>, number: Int = 1) -> Revision? {
+  revise(trigger, claims, try assess(trigger.rating, claims), number)
 }
 
 // A trigger's outcome in words, such as "acme T-1: #1, 1.56".
