@@ -2,18 +2,22 @@
 
 part of rerate
 
-// What they've answered about one employer. This lasts for one call, so the next tries afresh. A
-// rating is known by its effective date.
+// What they've answered about one employer. This lasts for one call, so the next tries afresh.
 type Answers {
   accepted: Revision? = none,
   failed_sends: Map<Revision, Problem> = Map(),
-  failed_fetches: Map<Date, Problem> = Map(),
+  ratings: Map<Date, RatingAnswers> = Map(),  // A rating is known by its effective date.
+}
 
-  // The latest claims of each rating whose claims have stopped a trigger.
-  stuck_on: Map<Date, Map<ClaimId, Claim>> = Map(),
+// What the claim system has answered about one rating.
+type RatingAnswers {
+  outage: Problem? = none,
 
-  // The claims that last gave each rating a revision, in case that wasn't saved.
-  revised_from: Map<Date, Fetch> = Map(),
+  // Its latest claims, which are only kept once its claims have stopped a trigger.
+  stuck_on: Map<ClaimId, Claim>? = none,
+
+  // The claims of a revision that was made, but isn't known to have been saved.
+  unsaved: Fetch? = none,
 }
 
 // A rating's claims, and how many revisions its employer had just before they were fetched.
@@ -32,44 +36,62 @@ fn Answers.send_once(edit self, revision: Revision) {
   @accepted = revision
 }
 
-// Adds the trigger's revision to the ledger. Claims that stopped an earlier trigger can show that
-// this one is stuck too, but no revision is made from those, since they may no longer be current.
+// Adds the trigger's revision to the ledger.
 fn Answers.make_revision(edit self, edit ledger: Ledger, id: TriggerId) {
   proved require ledger.awaits_revision(id) and ledger.unsent is none
 
   trigger = ledger.triggers[id]
-  date = trigger.rating.effective_date
-  if @failed_fetches.get(date) is some(problem) { fail problem }
-  if @stuck_on.get(date) is some(latest) { _ = assess_for(trigger, latest) }
+  edit known = @ratings.get_or_insert(trigger.rating.effective_date, RatingAnswers {})
+  known.fail_if_stuck(trigger)
 
-  fetch = @fetch_once(ledger, trigger.rating)
+  fetch = known.fetch_once(ledger, trigger.rating)
   assessment = assess_for(trigger, fetch.claims) catch problem {
-    @stuck_on[date] = fetch.claims
+    known.stuck_on = fetch.claims
     fail problem
   }
 
   add_revision(edit ledger, id, fetch.claims, assessment)
-  if @stuck_on.has(date) { @stuck_on[date] = fetch.claims }
-  @revised_from[date] = fetch
+  known.keep_until_saved(fetch)
+}
+
+// Once a save has gone through, no revision can be made from these, and they only take up memory.
+fn Answers.forget_unsaved(edit self) {
+  claim every _, known in @ratings { known.unsaved is none }
+  claim @accepted == old @accepted
+  claim if (old self).have_no_setbacks() { @have_no_setbacks() }
+
+  for _, edit known in @ratings { known.unsaved = none }
+}
+
+// Claims that stopped an earlier trigger can show that this one is stuck too. If they don't,
+// they're of no more use to it, since they may no longer be current.
+fn RatingAnswers.fail_if_stuck(self, trigger: Trigger) {
+  if @outage is some(problem) { fail problem }
+  if @stuck_on is some(claims) { _ = assess_for(trigger, claims) }
 }
 
 // Fetches the rating's claims, unless they're still here from a revision that wasn't saved.
-fn Answers.fetch_once(edit self, ledger: Ledger, rating: Rating) -> Fetch {
-  date = rating.effective_date
-
+fn RatingAnswers.fetch_once(edit self, ledger: Ledger, rating: Rating) -> Fetch {
   // If there's been a revision since, it may be from newer valuations, which these mustn't replace.
-  if @revised_from.swap_remove(date) is some(earlier)
+  if @unsaved.take() is some(earlier)
       and earlier.rating == rating
       and earlier.revision_count == ledger.revisions.size {
     return earlier
   }
 
   fetch_after(ledger, rating) catch problem {
-    @failed_fetches[date] = problem
+    @outage = problem
     fail problem
   }
 }
 
+fn RatingAnswers.keep_until_saved(edit self, take fetch: Fetch) {
+  if @stuck_on is not none { @stuck_on = fetch.claims }
+  @unsaved = fetch
+}
+
+// Every Fetch is made here. It's a function of its own so that a run's claims can name the call,
+// and so tie the claim system's answer to the ledger that was loaded before it.
 fn fetch_after(loaded: Ledger, rating: Rating) -> Fetch {
   claim if succeeds {
     result.rating == rating

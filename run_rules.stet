@@ -29,7 +29,9 @@ spec fn follows_from_answers(changed: Ledger, stored: Ledger, earlier: Answers) 
       changed.marks_sent(stored) and (was_accepted(due) or earlier.accepted == due)
     } else {
       (any fetch_after(_, _) returned fetch { fetch.gives(changed, stored) })
-        or any _, fetch in earlier.revised_from { fetch.gives(changed, stored) }
+        or any _, known in earlier.ratings {
+          known.unsaved is some(fetch) and fetch.gives(changed, stored)
+        }
     }
 }
 
@@ -47,19 +49,28 @@ spec fn was_accepted(revision: Revision) -> Bool {
 // Each answer that could lead to a save was really given, or was among these earlier ones.
 spec fn Answers.are_genuine(self, earlier: Answers) -> Bool {
   (if @accepted is some(revision) { was_accepted(revision) or earlier.accepted == revision })
-    and every date, fetch in @revised_from {
-      (any fetch_after(_, _) returned made { identical(made, fetch) })
-        or earlier.has_kept(date, fetch)
+    and every date, known in @ratings {
+      if known.unsaved is some(fetch) {
+        (any fetch_after(_, _) returned made { identical(made, fetch) })
+          or earlier.has_kept(date, fetch)
+      }
     }
 }
 
 spec fn Answers.has_kept(self, date: Date, fetch: Fetch) -> Bool {
-  @revised_from.has(date) and identical(@revised_from[date], fetch)
+  @ratings.get(date)?.unsaved is some(kept) and identical(kept, fetch)
+}
+
+spec fn Answers.are_filed_by_date(self) -> Bool {
+  every date, known in @ratings {
+    if known.unsaved is some(fetch) { fetch.rating.effective_date == date }
+  }
 }
 
 // Nothing here would fail a run before it had asked for itself.
 spec fn Answers.have_no_setbacks(self) -> Bool {
-  @failed_sends.is_empty() and @failed_fetches.is_empty() and @stuck_on.is_empty()
+  @failed_sends.is_empty()
+    and every _, known in @ratings { known.outage is none and known.stuck_on is none }
 }
 
 spec fn is_stored_as_sent(revision: Revision, employer: EmployerId, id: TriggerId) -> Bool {

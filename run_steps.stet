@@ -26,8 +26,9 @@ fn run_with(edit answers: Answers, employer: EmployerId, id: TriggerId) -> Revis
 
     // On its own, a run ends at its first setback, so it only ever fails on a fresh answer.
     invariant if identical(old answers, Answers {}) {
-      answers.have_no_setbacks()
-        and every date, fetch in answers.revised_from { fetch.is_latest_for(date) }
+      answers.have_no_setbacks() and every date, known in answers.ratings {
+        if known.unsaved is some(fetch) { fetch.is_latest_for(date) }
+      }
     }
 
     ledger = load(employer, newer_than: seen_version)
@@ -36,8 +37,7 @@ fn run_with(edit answers: Answers, employer: EmployerId, id: TriggerId) -> Revis
     if ledger.is_finished(id) { return ledger.revisions[id] }
 
     // If another call saved first, its work stands, and this step is worked out again from there.
-    // If this one did, the claims that it kept are outdated, and only take up memory.
-    if save(next_step(edit answers, ledger, id), ledger) { answers.revised_from = Map() }
+    if save(next_step(edit answers, ledger, id), ledger) { answers.forget_unsaved() }
     seen_version = ledger.version()
   }
 }
@@ -56,12 +56,13 @@ fn next_step(edit answers: Answers, ledger: Ledger, id: TriggerId) -> Ledger {
   claim if succeeds { result.unsent is none or result.unsent == id }
   claim answers.are_genuine(old answers)
   claim if succeeds and (old answers).have_no_setbacks() { answers.have_no_setbacks() }
-  claim if succeeds
-      and every date, fetch in (old answers).revised_from { fetch.rating.effective_date == date } {
-    every date, fetch in answers.revised_from {
-      fetch.is_latest_for(date)
-        or ((old answers).has_kept(date, fetch)
-          and ClaimSystem.current_claims(fetch.rating) never called)
+  claim if succeeds and (old answers).are_filed_by_date() {
+    every date, known in answers.ratings {
+      if known.unsaved is some(fetch) {
+        fetch.is_latest_for(date)
+          or ((old answers).has_kept(date, fetch)
+            and ClaimSystem.current_claims(fetch.rating) never called)
+      }
     }
   }
 
