@@ -4,18 +4,18 @@ part of rerate
 
 // Does what `run` does, but goes by these answers where it can, and adds to them.
 fn run_with(edit answers: Answers, employer: EmployerId, id: TriggerId) -> Revision {
-  claim before LedgerStore.load(asked) { asked == employer }
-  claim before PolicySystems.send(revision) { is_due(revision) }
-  claim before fetch_after(loaded, rating) { was_just_loaded_for(loaded, rating) }
+  // What's sent and fetched is claimed by the public calls. These two let `run_pending` hand one
+  // run's answers on to the next, and still prove what it saves.
+  claim answers.are_genuine(old answers)
   claim before LedgerStore.save(changed, version) {
     advances_loaded_ledger(changed, version, old answers)
   }
 
+  // The rest are about this one trigger, so `run_pending` can't claim them of its whole list.
+  claim before LedgerStore.load(asked) { asked == employer }
   claim before LedgerStore.save(changed, _) { changed.unsent is none or changed.unsent == id }
   claim if succeeds { is_stored_as_sent(result, employer, id) }
   claim if is_found_withdrawn(id) { fails (:withdrawn | :wrong_ledger) }
-  claim if identical(old answers, Answers {}) and fails problem { has_cause(problem, employer, id) }
-  claim answers.are_genuine(old answers)
 
   var seen_version: Int? = none
   loop {
@@ -24,7 +24,8 @@ fn run_with(edit answers: Answers, employer: EmployerId, id: TriggerId) -> Revis
         and version == seen_version)
     invariant answers.are_genuine(old answers)
 
-    // On its own, a run ends at its first setback, so it only ever fails on a fresh answer.
+    // On its own, a run ends at its first setback, so it only ever fails on a fresh answer. That's
+    // how `run` proves that each of its problems has a cause.
     invariant if identical(old answers, Answers {}) {
       answers.have_no_setbacks() and every date, known in answers.ratings {
         if known.unsaved is some(fetch) { fetch.is_latest_for(date) }
@@ -55,6 +56,9 @@ fn next_step(edit answers: Answers, ledger: Ledger, id: TriggerId) -> Ledger {
   claim if succeeds { follows_from_answers(result, ledger, old answers) }
   claim if succeeds { result.unsent is none or result.unsent == id }
   claim answers.are_genuine(old answers)
+
+  // These two keep the last invariant of `run_with`. A step that succeeds has met no setback, and
+  // any claims that it keeps are still the latest, as it either fetched them or left them alone.
   claim if succeeds and (old answers).have_no_setbacks() { answers.have_no_setbacks() }
   claim if succeeds and (old answers).are_filed_by_date() {
     every date, known in answers.ratings {
