@@ -12,34 +12,44 @@ pub data Counted { primary: Cents, excess: Cents }
 // The two kinds of id are kept apart, since an accident's may be the same text as a claim's.
 type Accident = named(AccidentId) | of_one_claim(ClaimId)
 
-// What one claim adds to its accident.
-data Share { accident: Accident, amount: Cents }
+// What an accident's claims come to, before its limits. The whole is primary and excess together.
+data Totals { primary: Cents = 0, whole: Cents = 0 }
 
 pub fn count_losses(claims: Map<ClaimId, Claim>, plan: SplitPlan) -> Counted {
   proved require claims.values().sum(each => each.net_loss()) <= Int.max_value()
 
+  claim never panics
   claim result.primary == primary_total(claims, plan)
   claim result.primary + result.excess == counted_total(claims, plan)
 
   // Nothing is counted that wasn't lost.
   claim result.primary + result.excess <= claims.values().sum(each => each.net_loss())
 
-  proof shares_are_in_order(claims, plan)
-  var primary_shares = List<Share>(), whole_shares = List<Share>()
+  proof primary_is_at_most_the_whole(claims, plan)
+  var accidents = Map<Accident, Totals>()
   for id, each in claims {
-    invariant primary_shares == primary_shares_of(claims, plan)[..claims.size - _rest.size()]
-    invariant whole_shares == whole_shares_of(claims, plan)[..claims.size - _rest.size()]
+    spec done = claims.size - _rest.size()
 
-    accident = accident_of(id, each)
+    invariant are_totals_of(accidents, claims, done, plan)
+
+    // This shows that no total can overflow.
+    proof next_share_fits(accidents, claims, done, plan)
     Counted { primary, excess } = count_claim(each, plan)
-    primary_shares.push(Share { accident, amount: primary })
-    whole_shares.push(Share { accident, amount: primary + excess })
+    edit totals = accidents.get_or_insert(accident_of(id, each), Totals {})
+    totals.primary += primary
+    totals.whole += primary + excess
   }
 
-  primary = limited_total(primary_shares, 2 * i128(plan.split_point))
-  whole = limited_total(whole_shares, 2 * i128(plan.claim_limit))
-  Counted { primary, excess: whole - primary }
+  proof limited_totals_add_up(accidents, claims, plan)
+
+  // The excess has no limit of its own. It's what's left of the limited whole, and that's how
+  // primary losses that are over an accident's limit become excess.
+  primary = maps.sum(accidents, totals => at_most_twice(plan.split_point, totals.primary))
+  whole = maps.sum(accidents, totals => at_most_twice(plan.claim_limit, totals.whole))
+  Counted { primary: Cents(primary), excess: Cents(whole - primary) }
 }
+
+fn at_most_twice(limit: Cents, amount: Cents) -> Cents { Cents(min(i128(amount), 2 * i128(limit))) }
 
 fn accident_of(id: ClaimId, one: Claim) -> Accident {
   claim match result {
@@ -72,27 +82,8 @@ fn count_claim(one: Claim, plan: SplitPlan) -> Counted {
 
 fn medical_part(amount: Cents) -> Cents { Cents(i128(amount) * 30 / 100) }
 
-// Adds up the shares, with at most `limit` for each accident.
-fn limited_total(shares: [Share], limit: i128) -> Cents {
-  proved require limit >= 0 and shares.sum(share => share.amount) <= Int.max_value()
-
-  claim result == limited_sum(shares, limit)
-  claim result <= shares.sum(share => share.amount)
-
-  var totals = Map<Accident, Cents>()
-  for at, share in shares {
-    invariant totals.keys() == accidents_in(shares[..at])
-    invariant every accident: Accident {
-      (totals.get(accident) else 0) == accident_sum(shares[..at], accident)
-    }
-
-    invariant totals.values().sum() == shares[..at].sum(each => each.amount)
-
-    totals.get_or_insert(share.accident, 0) += share.amount
-  }
-
-  Cents(maps.sum(totals, total => Int(min(i128(total), limit))))
-}
+// What one claim adds to its accident. Only the claims and proofs use these.
+data Share { accident: Accident, amount: Cents }
 
 pub spec fn primary_total(claims: Map<ClaimId, Claim>, plan: SplitPlan) -> Int {
   limited_sum(primary_shares_of(claims, plan), 2 * plan.split_point)
@@ -115,6 +106,25 @@ spec fn whole_shares_of(claims: Map<ClaimId, Claim>, plan: SplitPlan) -> [Share]
     accident: accident_of(entry.key, entry.value),
     amount: count_claim(entry.value, plan).primary + count_claim(entry.value, plan).excess,
   })
+}
+
+// These are the accidents of the first `count` claims, in order, each with the sums of its shares.
+spec fn are_totals_of(
+  accidents: Map<Accident, Totals>,
+  claims: Map<ClaimId, Claim>,
+  count: Int,
+  plan: SplitPlan,
+) -> Bool {
+  primaries = primary_shares_of(claims, plan)[..count]
+  wholes = whole_shares_of(claims, plan)[..count]
+  accidents.keys() == accidents_in(primaries)
+    and accidents.keys() == accidents_in(wholes)
+    and accidents.values().sum(totals => totals.whole) == wholes.sum(share => share.amount)
+    and (every _, totals in accidents { totals.primary <= totals.whole })
+    and every accident: Accident {
+      (accidents.get(accident)?.primary else 0) == accident_sum(primaries, accident)
+        and (accidents.get(accident)?.whole else 0) == accident_sum(wholes, accident)
+    }
 }
 
 spec fn limited_sum(shares: [Share], limit: Int) -> Int {

@@ -114,7 +114,7 @@ proof fn sum_le_but_one(
   }
 }
 
-proof fn shares_are_in_order(claims: Map<ClaimId, Claim>, plan: SplitPlan) {
+proof fn primary_is_at_most_the_whole(claims: Map<ClaimId, Claim>, plan: SplitPlan) {
   spec primaries = primary_shares_of(claims, plan)
   spec wholes = whole_shares_of(claims, plan)
 
@@ -123,4 +123,39 @@ proof fn shares_are_in_order(claims: Map<ClaimId, Claim>, plan: SplitPlan) {
   claim primary_total(claims, plan) <= counted_total(claims, plan)
 
   limited_sum_grows(primaries, wholes, 2 * plan.split_point, 2 * plan.claim_limit)
+}
+
+proof fn limited_totals_add_up(
+  accidents: Map<Accident, Totals>,
+  claims: Map<ClaimId, Claim>,
+  plan: SplitPlan,
+) {
+  require are_totals_of(accidents, claims, claims.size, plan)
+
+  claim accidents.values().sum(totals => at_most_twice(plan.split_point, totals.primary))
+    == primary_total(claims, plan)
+  claim accidents.values().sum(totals => at_most_twice(plan.claim_limit, totals.whole))
+    == counted_total(claims, plan)
+}
+
+proof fn next_share_fits(
+  accidents: Map<Accident, Totals>,
+  claims: Map<ClaimId, Claim>,
+  done: Int,
+  plan: SplitPlan,
+) {
+  require 0 <= done < claims.size, are_totals_of(accidents, claims, done, plan)
+
+  claim every accident: Accident {
+    (accidents.get(accident)?.whole else 0) + whole_shares_of(claims, plan)[done].amount
+      <= claims.values().sum(each => each.net_loss())
+  }
+
+  spec wholes = whole_shares_of(claims, plan)
+  primary_is_at_most_the_whole(claims, plan)
+
+  // Without these two steps, the proof takes a long search.
+  prove wholes[..done].sum(share => share.amount) + wholes[done].amount
+    <= wholes.sum(share => share.amount)
+  prove every _, totals in accidents { totals.whole <= wholes[..done].sum(share => share.amount) }
 }
