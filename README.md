@@ -155,7 +155,7 @@ Building a value that's out of range or blank panics. So pass outside input thro
 | An id | `EmployerId.of(text)` or `TriggerId.of(text)` | Any text that isn't empty |
 
 ## What you provide
-The three ports are in ports.stet. Each call has 30 seconds to answer. A provider may use Postgres, HTTP or a child process, and keep state of its own. test/real_systems.sh has a store and a claim system on Postgres. If you use `pending_handlers`, or call from several tasks, Stet asks that the state be in a `shared type` (`stet doc shared-by-tasks`).
+The three ports are in ports.stet. Each call has 30 seconds to answer. A provider may use Postgres, HTTP or a child process, and keep state of its own. examples/postgres has a store and a claim system on Postgres. If you use `pending_handlers`, or call from several tasks, Stet asks that the state be in a `shared type` (`stet doc shared-by-tasks`).
 - **`LedgerStore`** keeps one `Ledger` for each employer, which you can write with `json.encode`. `save` has to compare the stored version and write in one atomic step, as `UPDATE … WHERE employer = $1 AND version = $2` does, and store `ledger.version()` as the new one. `load` may answer `:missing` only if there's no such ledger, and `pending` has to list every employer's. memory_store.stet is a short example.
   - Never put an older ledger back, as from a backup, without its later revisions and withdrawals. Revision numbers would be used again, and the policy systems would ignore the new ones. A withdrawn trigger would be pending again.
   - Each call reads and writes the employer's whole ledger, so it slows as that grows. With JSON in memory, recording and running 1,000 triggers for one employer took 3 s, and 4,000 took 48 s.
