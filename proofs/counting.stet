@@ -154,8 +154,7 @@ proof fn next_share_fits(
   spec wholes = whole_shares_of(claims, plan)
   primary_is_at_most_the_whole(claims, plan)
 
-  // Without these two steps, the proof takes a long search.
+  // Without this step, the proof takes a long search.
   prove wholes[..done].sum(share => share.amount) + wholes[done].amount
     <= wholes.sum(share => share.amount)
-  prove every _, totals in accidents { totals.whole <= wholes[..done].sum(share => share.amount) }
 }
