@@ -59,7 +59,12 @@ pub fn Ledger.pending(self) -> List<Trigger> {
 
   claim every trigger in result { @triggers.get(trigger.id) == trigger }
 
-  @triggers.values().filter(trigger => @is_pending(trigger.id))
+  var pending = List<Trigger>()
+  for id, trigger in @triggers {
+    if @is_pending(id) { pending.push(trigger) }
+  }
+
+  pending
 }
 
 internal fn Ledger.is_pending(self, id: TriggerId) -> Bool {
